@@ -1,0 +1,17 @@
+import ./schedule { Keyframe }
+
+// The pixels go from right to left.
+fn wipe(pixels: Size, frames: Frame, keys: [Keyframe]) -> Dissolve {
+  arrivals = List.filled_by(pixels, pixel => u32(pixels - pixel))
+  Dissolve {
+    ranking: Ranking(arrivals, List.filled(pixels, ranking.Zone.open)),
+    schedule: Schedule(frames, pixels, keys),
+  }
+}
+
+test "each frame takes the next pixels in the ranking" {
+  dissolve = wipe(4, 3, [Keyframe { frame: 1, gone: 0 }, Keyframe { frame: 2, gone: 3 }])
+  expect dissolve.mask(1) == [false, false, false, false]
+  expect dissolve.mask(2) == [false, true, true, true]
+  expect dissolve.mask(3) == [true, true, true, true]
+}
