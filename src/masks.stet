@@ -1,6 +1,8 @@
 // Fits a ranking to a schedule, to make the mask of each frame and the gray master.
 import ./ranking { Ranking }
-import ./schedule { Frame, Schedule }
+import ./schedule { Frame, PixelCount, Schedule }
+
+const gray_levels = 65_536
 
 pub data Dissolve { ranking: Ranking, schedule: Schedule }
   where ranking.order.size == schedule.pixels()
@@ -30,4 +32,63 @@ pub proof fn no_pixel_returns(dissolve: Dissolve, earlier: Frame, later: Frame, 
 
 pub proof fn nothing_is_left(dissolve: Dissolve) {
   claim every is_gone in dissolve.mask(dissolve.schedule.frames()) { is_gone }
+}
+
+// The grays below this one are gone in the frame. Each frame gets an equal share of the grays.
+fn cutoff(frame: Int, frames: Frame) -> Int {
+  require 0 <= frame <= frames
+  claim 0 <= result <= gray_levels
+  claim (result - 1) * frames < frame * gray_levels <= result * frames
+
+  (frame * gray_levels).ceil_div(frames)
+}
+
+// Spreads a frame's pixels over its share of the grays, so that the master also plays smoothly at
+// other speeds.
+fn gray(frame: Frame, frames: Frame, position: Int, count: PixelCount) -> u16 {
+  require frame <= frames, 0 <= position < count
+  claim (frame - 1) * gray_levels <= result * frames < frame * gray_levels
+
+  darkest = cutoff(frame - 1, frames)
+  u16(darkest + (cutoff(frame, frames) - darkest) * position / count)
+}
+
+// Whether a wipe that's `frame / frames` of the way from black to white has passed this gray.
+spec fn is_wiped(level: Int, frame: Int, frames: Int) -> Bool {
+  level * frames < frame * gray_levels
+}
+
+// Gives each pixel a gray, which is darker the sooner it goes.
+pub fn Dissolve.master(self) -> List<u16> {
+  claim result.size == @schedule.pixels()
+  claim every rank, pixel in @ranking.order {
+    every frame, gone in @schedule.gone {
+      is_wiped(result[pixel], frame, @schedule.frames()) == (rank < gone)
+    }
+  }
+
+  frames = @schedule.frames()
+  var master = List.filled(@ranking.order.size, u16(0))
+  var current: Frame = 1
+  for next, target in @ranking.order {
+    invariant master.size == @ranking.order.size
+    invariant current <= frames and @schedule.gone[current - 1] <= next
+    invariant every rank in 0..next {
+      every frame, gone in @schedule.gone {
+        is_wiped(master[@ranking.order[rank]], frame, frames) == (rank < gone)
+      }
+    }
+
+    while @schedule.gone[current] <= next { current += 1 }
+    first = @schedule.gone[current - 1]
+    master[target] = gray(current, frames, next - first, @schedule.gone[current] - first)
+  }
+
+  master
+}
+
+pub proof fn master_matches_frames(dissolve: Dissolve, frame: Frame, pixel: Size) {
+  require frame <= dissolve.schedule.frames(), pixel < dissolve.schedule.pixels()
+  claim dissolve.mask(frame)[pixel]
+    == is_wiped(dissolve.master()[pixel], frame, dissolve.schedule.frames())
 }
