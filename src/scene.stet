@@ -1,0 +1,160 @@
+// Reads a scene file, which has one instruction on each line. README.md describes them.
+import ./grain { Grain, Material }
+import ./schedule { Frame, max_frames }
+import ./shapes { Canvas, Coordinate, Length, Point, Shape, Side, max_coordinate, max_side }
+
+pub data Scene {
+  canvas: Canvas,
+  frames: Frame,
+  grain: Grain,
+  starts: List<Mark>,
+  barriers: List<Mark>,
+  protected: List<Mark>,
+  goals: List<Goal>,
+}
+
+// Each of these keeps its line's number, for messages.
+pub data Mark { line: Int, shape: Shape }
+pub data Goal { line: Int, frame: Frame, amount: Amount }
+
+type FourPlaces = Decimal(4)
+pub type Percent = FourPlaces where 0 <= it <= 100
+pub type Amount = percent(Percent) | pixels(schedule.PixelCount) | unprotected
+
+// Something that's wrong with a scene. It has no line if it's about the scene as a whole.
+pub data Mistake { line: Int?, message: Text }
+
+pub fn parse(text: Str) -> Scene {
+  var canvas: Canvas? = none, frames: Frame? = none, seed: u64? = none
+  var material: Material? = none, grain_size: Length? = none
+  var starts = List<Mark>(), barriers = List<Mark>(), protected = List<Mark>(), goals = List<Goal>()
+  for index, line in text.trim_prefix("\u{feff}").lines() {
+    var words = Words { line: index + 1, list: line.cut('#').0.words().list() }
+    instruction = words.next() else continue
+    match instruction {
+      "size" if canvas is none => canvas = Canvas {
+        width: Side(words.number("a width", 1, max_side)),
+        height: Side(words.number("a height", 1, max_side)),
+      }
+      "frames" if frames is none => frames = words.frame("a number of frames")
+      "grain" if material is none => {
+        material = words.material()
+        if not words.is_done() { grain_size = words.length("the grain's size") }
+      }
+      "seed" if seed is none => seed = u64(words.number("a seed", 0, Int.max_value()))
+      "size" | "frames" | "grain" | "seed" => fail words.mistake("{instruction} is given twice")
+      "start" => starts.push(words.mark())
+      "barrier" => barriers.push(words.mark())
+      "protect" => protected.push(words.mark())
+      "at" =>
+        goals.push(Goal { line: words.line, frame: words.frame("a frame"), amount: words.amount() })
+      else => fail words.expected("size, frames, grain, seed, start, barrier, protect or at")
+    }
+
+    if words.next() is not none { fail words.expected("the end of the line") }
+  }
+
+  size = canvas else fail missing("size")
+  if starts.is_empty() { fail missing("start") }
+  Scene {
+    canvas: size,
+    frames: frames else fail missing("frames"),
+    grain: Grain {
+      material: material else :paper,
+      size: grain_size else max(size.width, size.height).ceil_div(grains_across),
+      seed: seed else 0,
+    },
+    starts,
+    barriers,
+    protected,
+    goals,
+  }
+}
+
+// By default, this many grains fit along the picture's longer side.
+const grains_across = 8
+
+fn missing(instruction: Str) -> Mistake {
+  Mistake { line: none, message: "the scene needs a '{instruction}' line" }
+}
+
+// The words of one line, of which `taken` have been asked for.
+type Words { line: Int, list: List<Str>, taken: Size = 0 }
+
+fn Words.next(edit self) -> Text? {
+  @taken += 1
+  @list.get(@taken - 1)
+}
+
+fn Words.is_done(self) -> Bool { @taken >= @list.size }
+fn Words.mistake(self, message: Str) -> Mistake { Mistake { line: @line, message } }
+
+// Complains about the word that was taken last.
+fn Words.expected(self, what: Str) -> Mistake {
+  word = @list.get(@taken - 1) else return @mistake("expected {what}, but the line ended")
+  @mistake("expected {what}, but found '{word}'")
+}
+
+fn Words.number(edit self, what: Str, low: Int, high: Int) -> Int {
+  claim if succeeds { low <= result <= high }
+
+  if @next()?.to_int() is some(number) and low <= number <= high { return number }
+  fail @expected("{what} (a whole number from {low} to {high})")
+}
+
+fn Words.frame(edit self, what: Str) -> Frame { @number(what, 1, max_frames) }
+fn Words.length(edit self, what: Str) -> Length { @number(what, 1, max_coordinate) }
+
+fn Words.coordinate(edit self, what: Str) -> Coordinate {
+  @number(what, -max_coordinate, max_coordinate)
+}
+
+fn Words.point(edit self) -> Point { Point { x: @coordinate("an x"), y: @coordinate("a y") } }
+
+// Reads points to the end of the line.
+fn Words.points(edit self, at_least: Int) -> List<Point> {
+  var points = List<Point>()
+  while points.size < at_least or not @is_done() { points.push(@point()) }
+  points
+}
+
+fn Words.material(edit self) -> Material {
+  if @next() is some(name) and Material.from_name(name) is some(material) { return material }
+  fail @expected("a grain ({Material.all.map(material => material.name).join(", ")})")
+}
+
+fn Words.mark(edit self) -> Mark { Mark { line: @line, shape: @shape() } }
+
+fn Words.shape(edit self) -> Shape {
+  match @next() {
+    some("point") => :rectangle(@point(), 1, 1)
+    some("rectangle") => :rectangle(@point(), @length("a width"), @length("a height"))
+    some("circle") => {
+      (center, radius) = (@point(), @length("a radius"))
+      :ellipse(center, radius, radius)
+    }
+    some("ellipse") => :ellipse(@point(), @length("a radius across"), @length("a radius down"))
+    some("ring") => :ring(@point(), @length("a radius"), @length("a width"))
+    some("line") => {
+      width = @length("a width")
+      :line(@points(2), width)
+    }
+    some("polygon") => :polygon(@points(3))
+    else => fail @expected("point, rectangle, circle, ellipse, ring, line or polygon")
+  }
+}
+
+fn Words.amount(edit self) -> Amount {
+  if @next() is some(word) and parse_amount(word) is some(amount) { return amount }
+  fail @expected("0% to 100% with up to 4 decimals, a count such as 5000px, or unprotected")
+}
+
+fn parse_amount(word: Str) -> Amount? {
+  if word == "unprotected" { return :unprotected }
+  if word.strip_suffix("%") is some(number) {
+    return :percent(try Percent.of(try FourPlaces.read(number)))
+  }
+
+  count = try (try word.strip_suffix("px")).to_int()
+  :pixels(try schedule.PixelCount.of(count))
+}

@@ -1,0 +1,85 @@
+const minimal = "size 80 40\nframes 10\nstart point 1 2\n"
+
+fn at(x: Coordinate, y: Coordinate) -> Point { Point { x, y } }
+
+// The message for a scene whose fourth line is this one.
+fn complaint(line: Str) -> Text {
+  _ = parse(minimal + line) catch mistake {
+    expect mistake.line == 4
+    return mistake.message
+  }
+
+  "accepted"
+}
+
+test "a scene needs only a size, frames and a start" {
+  expect parse(minimal) == Scene {
+    canvas: Canvas { width: 80, height: 40 },
+    frames: 10,
+    grain: Grain { material: :paper, size: 10, seed: 0 },
+    starts: [Mark { line: 3, shape: :rectangle(at(1, 2), 1, 1) }],
+    barriers: [],
+    protected: [],
+    goals: [],
+  }
+
+  expect parse("") fails Mistake { line: none, message: "the scene needs a 'size' line" }
+  expect parse("size 1 1\nframes 1") fails Mistake { message: "the scene needs a 'start' line", .. }
+  expect parse("size 1 1\nstart point 0 0") fails Mistake {
+    message: "the scene needs a 'frames' line",
+    ..,
+  }
+}
+
+test "comments, blank lines and Windows files are read" {
+  scene = parse("\u{feff}# A dream\r\n\r\n\tgrain paper 7  # fine\r\nseed 9\r\n{minimal}")
+  expect scene.grain == Grain { material: :paper, size: 7, seed: 9 }
+}
+
+test "each shape is read" {
+  scene = parse(
+    minimal + """
+      barrier line 3 0 1 -2 3 4 5
+      barrier ring 1 2 3 4
+      protect circle 1 2 3
+      protect ellipse 1 2 3 4
+      protect rectangle 1 2 3 4
+      protect polygon 1 2 3 4 5 6
+      """
+  )
+  expect scene.barriers.map(mark => mark.shape)
+    == [:line([at(0, 1), at(-2, 3), at(4, 5)], 3), :ring(at(1, 2), 3, 4)]
+  expect scene.protected.map(mark => mark.shape) == [
+    :ellipse(at(1, 2), 3, 3),
+    :ellipse(at(1, 2), 3, 4),
+    :rectangle(at(1, 2), 3, 4),
+    :polygon([at(1, 2), at(3, 4), at(5, 6)]),
+  ]
+}
+
+test "each kind of amount is read" {
+  goals = parse(minimal + "at 2 12.5%\nat 3 700px\nat 4 unprotected").goals
+  expect goals.map(goal => goal.frame) == [2, 3, 4]
+  expect goals.map(goal => goal.amount) == [:percent(12.5), :pixels(700), :unprotected]
+}
+
+test "an amount needs a unit, and is never rounded to fit" {
+  word = each("5", "101%", "-1%", "1.00001%", "%", "-1px", "1.5px", "99999999999999999999px")
+  expect complaint("at 2 {word}").ends_with("or unprotected, but found '{word}'")
+}
+
+test "a mistake says what was expected" {
+  expect complaint("frames 3") == "frames is given twice"
+  expect complaint("at 0 5%") == "expected a frame (a whole number from 1 to 65536), but found '0'"
+  expect complaint("start point 1 2 3") == "expected the end of the line, but found '3'"
+  expect complaint("protect polygon 1 2 3 4 5")
+    == "expected a y (a whole number from -1000000 to 1000000), but the line ended"
+  expect complaint("protect face").starts_with("expected point, rectangle")
+  expect complaint("grain wood").starts_with("expected a grain")
+  expect complaint("melt").starts_with("expected size, frames")
+}
+
+test "no line makes the reader panic" (words: List<Text>) {
+  opening = each("", "at 1", "grain", "start line", "protect ring")
+  _ = parse("{minimal}{opening} {words.join(" ")}") catch _ { return }
+}
