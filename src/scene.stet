@@ -17,7 +17,7 @@ pub data Scene {
 pub data Mark { line: Int, shape: Shape }
 pub data Goal { line: Int, frame: Frame, amount: Amount }
 
-type FourPlaces = Decimal(4)
+pub type FourPlaces = Decimal(4)
 pub type Percent = FourPlaces where 0 <= it <= 100
 pub type Amount = percent(Percent) | pixels(schedule.PixelCount) | unprotected
 

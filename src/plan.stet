@@ -1,0 +1,99 @@
+// Turns a scene into a dissolve.
+import ./front { Terrain }
+import ./masks { Dissolve }
+import ./ranking { Pixel, Ranking, Zone }
+import ./scene { Amount, Goal, Mark, Mistake, Scene }
+import ./schedule { Keyframe, PixelCount, Schedule }
+import ./shapes { Canvas }
+
+// A barrier's own pixels crumble after the front has come up against it. A protected shape is slow
+// enough that the front surrounds it first, so that it goes from its rim inward.
+const barrier_drag = F32(4)
+const protected_drag = F32(12)
+
+// `zones` has an item for each pixel.
+pub data Plan { dissolve: Dissolve, zones: List<Zone> }
+
+pub fn Plan.new(scene: Scene) -> Plan {
+  claim if succeeds { result.dissolve.ranking.spares(result.zones) }
+
+  // The scene's mistakes are found before the slow work starts.
+  zones = protected_zones(scene)
+  timing = schedule_for(scene, zones.count(zone => zone is not :protected(_)))
+  is_barrier = barrier_map(scene)
+  starts = start_pixels(scene, is_barrier)
+
+  arrivals = front.spread(terrain_for(scene, zones, is_barrier), starts)
+  Plan { dissolve: Dissolve { ranking: Ranking(arrivals.turns, zones), schedule: timing }, zones }
+}
+
+fn pixels_of(mark: Mark, canvas: Canvas) -> List<Pixel> {
+  pixels = mark.shape.pixels(canvas)
+  if pixels.is_empty() {
+    fail Mistake { line: mark.line, message: "that shape is off the picture" }
+  }
+
+  pixels
+}
+
+// Where shapes overlap, the later one has the pixel.
+fn protected_zones(scene: Scene) -> List<Zone> {
+  var zones = List.filled(scene.canvas.area(), Zone.open)
+  for number, mark in scene.protected {
+    for pixel in pixels_of(mark, scene.canvas) { zones[pixel] = :protected(u32(number)) }
+  }
+
+  zones
+}
+
+fn barrier_map(scene: Scene) -> List<Bool> {
+  var is_barrier = List.filled(scene.canvas.area(), false)
+  for mark in scene.barriers {
+    for pixel in pixels_of(mark, scene.canvas) { is_barrier[pixel] = true }
+  }
+
+  is_barrier
+}
+
+fn start_pixels(scene: Scene, is_barrier: [Bool]) -> List<Pixel> {
+  scene.starts.flat_map(mark => {
+    free = pixels_of(mark, scene.canvas).filter(pixel => not is_barrier[pixel])
+    if free.is_empty() {
+      fail Mistake { line: mark.line, message: "that start is under a barrier" }
+    }
+
+    free
+  })
+}
+
+fn terrain_for(scene: Scene, zones: [Zone], take is_barrier: List<Bool>) -> Terrain {
+  var resistance = scene.grain.resistance(scene.canvas)
+  for pixel, zone in zones {
+    if is_barrier[pixel] { resistance[pixel] *= barrier_drag }
+    if zone is :protected(_) { resistance[pixel] *= protected_drag }
+  }
+
+  Terrain { canvas: scene.canvas, resistance, is_barrier }
+}
+
+// A percentage is rounded to the nearest pixel, and a half is rounded up.
+fn pixel_count(amount: Amount, area: PixelCount, unprotected: PixelCount) -> PixelCount {
+  match amount {
+    :percent(percent) => (area * percent.units + 500_000) / 1_000_000
+    :pixels(count) => count
+    :unprotected => unprotected
+  }
+}
+
+fn schedule_for(scene: Scene, unprotected: PixelCount) -> Schedule {
+  area = scene.canvas.area()
+  goals = scene.goals.sorted_by(goal => goal.frame)
+  keys = goals.map(goal => Keyframe {
+    frame: goal.frame,
+    gone: pixel_count(goal.amount, area, unprotected),
+  })
+
+  Schedule(scene.frames, area, keys) catch bad {
+    fail Mistake { line: goals[bad.index].line, message: bad.fault.message }
+  }
+}

@@ -1,0 +1,49 @@
+// Shows a frame of a scene that's one row high, with a dot for each pixel that's gone.
+fn shown(plan: Plan, frame: schedule.Frame) -> Text {
+  plan.dissolve.mask(frame).map(is_gone => if is_gone { "." } else { "#" }).join("")
+}
+
+fn strip(lines: Str) -> Plan {
+  Plan(scene.parse("size 10 1\nframes 10\nstart point 0 0\n{lines}"))
+}
+
+test "the picture goes from the start outward" { expect shown(strip(""), 3) == "...#######" }
+
+test "amounts may be in any order, and in any unit" {
+  plan = strip("at 8 unprotected\nat 2 25%\nat 1 0px\nat 3 4px\nprotect point 5 0")
+  expect plan.dissolve.schedule.gone == [0, 0, 3, 4, 5, 6, 7, 8, 9, 9, 10]
+  expect shown(plan, 8) == ".....#...."
+}
+
+test "a percentage is rounded to the nearest pixel" {
+  expect pixel_count(:percent(24.9999), 10, 0) == 2
+  expect pixel_count(:percent(25), 10, 0) == 3
+  expect pixel_count(:percent(100), 65_535 * 65_535, 0) == 65_535 * 65_535
+}
+
+test "shapes that overlap are each whole until their turn" {
+  plan = strip("protect rectangle 3 0 3 1\nprotect rectangle 1 0 3 1")
+  expect shown(plan, 5) == ".#####...."
+  expect shown(plan, 7) == ".###......"
+}
+
+test "a start may be inside a protected shape" {
+  expect shown(strip("protect rectangle 0 0 2 1"), 1) == "##.#######"
+}
+
+test "a mistake names its line" {
+  expect strip("at 9 10%\nat 2 50%") fails Mistake {
+    line: 4,
+    message: "that's less than at an earlier frame, and pixels never return",
+  }
+
+  expect strip("protect point 10 0") fails Mistake {
+    line: 4,
+    message: "that shape is off the picture",
+  }
+
+  expect strip("barrier point 0 0") fails Mistake {
+    line: 3,
+    message: "that start is under a barrier",
+  }
+}
