@@ -16,7 +16,9 @@ table tier(zone: Zone) -> Int {
 pub type Ranking { pub readonly order: List<Pixel> }
   claim @order.all_distinct(pixel => pixel)
   claim every pixel in @order { pixel < @order.size }
-  claim every pixel in 0..@order.size { any listed in @order { listed == pixel } }
+  claim every pixel in 0..@order.size {
+    any listed in @order { listed == pixel }
+  }
 
 // Whether a pixel of the first zone has to be gone before one of the second may go.
 pub spec fn must_precede(first: Zone, second: Zone) -> Bool {
