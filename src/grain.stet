@@ -1,9 +1,10 @@
 // The resistance that gives each kind of dissolve its look.
 import parallel
+import ./frost
 import ./noise { Noise }
 import ./shapes { Canvas, Length }
 
-pub type Material = smoke | paper
+pub type Material = frost | smoke | paper
 
 // `size` is roughly the width of the largest features, in pixels.
 pub data Grain { material: Material, size: Length, seed: u64 }
@@ -14,6 +15,11 @@ pub fn Grain.resistance(self, canvas: Canvas) -> List<F32> {
 
   noise = Noise { seed: @seed }
   match @material {
+    :frost => {
+      var glass = sample(canvas, @size, (x, y) => noise.fractal(12.0 * x, 12.0 * y, 2, 0.7).exp())
+      frost.scratch(edit glass, canvas, @size, @seed)
+      glass
+    }
     :smoke => sample(canvas, @size, (x, y) => smoke(noise, x, y))
     :paper => sample(canvas, @size, (x, y) => paper(noise, x, y))
   }
