@@ -16,15 +16,37 @@ pub data Plan { dissolve: Dissolve, zones: List<Zone> }
 
 pub fn Plan.new(scene: Scene) -> Plan {
   claim if succeeds { result.dissolve.ranking.spares(result.zones) }
+  claim if succeeds {
+    result.dissolve.ranking.unseals_within(
+      result.zones,
+      result.dissolve.schedule.gone[scene.frames - 1],
+    )
+  }
 
-  // The scene's mistakes are found before the slow work starts.
-  zones = protected_zones(scene)
-  timing = schedule_for(scene, zones.count(zone => zone is not :protected(_)))
+  claim if succeeds { result.dissolve.schedule.frames() == scene.frames }
+
+  // Most of a scene's mistakes are found before the slow work starts.
+  var zones = protected_zones(scene)
+  timing = schedule_for(scene, zones.count(zone => zone is :open))
   is_barrier = barrier_map(scene)
   starts = start_pixels(scene, is_barrier)
 
   arrivals = front.spread(terrain_for(scene, zones, is_barrier), starts)
-  Plan { dissolve: Dissolve { ranking: Ranking(arrivals.turns, zones), schedule: timing }, zones }
+  for pixel, edit zone in zones {
+    if zone is :open and arrivals.is_sealed(pixel) { zone = :sealed }
+  }
+
+  deadline = timing.gone[scene.frames - 1]
+  ranked = Ranking(arrivals.turns, zones, deadline) catch sealed {
+    fail no_time_for(sealed.pixels, deadline)
+  }
+
+  Plan { dissolve: Dissolve { ranking: ranked, schedule: timing }, zones }
+}
+
+fn no_time_for(sealed: Int, deadline: Int) -> Mistake {
+  problem = "barriers seal off {sealed}px, but only {deadline}px go before the final frame"
+  Mistake { line: none, message: "{problem}: schedule more by then, or add a start behind them" }
 }
 
 fn pixels_of(mark: Mark, canvas: Canvas) -> List<Pixel> {

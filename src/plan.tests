@@ -47,3 +47,23 @@ test "a mistake names its line" {
     message: "that start is under a barrier",
   }
 }
+
+test "a sealed area is gone a frame before the end" {
+  expect shown(strip("barrier point 6 0"), 9) == "......#..."
+}
+
+test "a barrier holds to the last when a protected shape fills the final frame" {
+  plan = strip("barrier point 6 0\nprotect point 1 0")
+  expect shown(plan, 6) == ".#.....###"
+  expect shown(plan, 9) == ".#........"
+}
+
+test "a protected shape in a sealed area still goes last" {
+  expect shown(strip("barrier point 6 0\nprotect point 8 0"), 9) == "........#."
+}
+
+test "a schedule with no time for a sealed area is refused" {
+  expect strip("barrier point 6 0\nat 9 2px") fails Mistake { line: none, .. }
+  expect shown(strip("barrier point 6 0\nat 9 3px"), 9) == "#######..."
+  expect shown(strip("barrier point 6 0\nat 9 2px\nstart point 9 0"), 9) == ".########."
+}

@@ -4,13 +4,7 @@
 pub type Pixel = u32
 
 // Protected shapes are numbered from 0, in the order that they were given.
-pub type Zone = open | protected(u32)
-
-// A pixel goes only after all the pixels of lower tiers.
-table tier(zone: Zone) -> Int {
-  :open             => 0
-  :protected(shape) => Int(shape) + 1
-}
+pub type Zone = open | sealed | protected(u32)
 
 // Every pixel of the picture once, from the first to go to the last.
 pub type Ranking { pub readonly order: List<Pixel> }
@@ -34,13 +28,127 @@ pub spec fn Ranking.spares(self, zones: [Zone]) -> Bool {
   }
 }
 
-// Ranks the pixels of each zone by when the front arrived. Both lists have an item for each pixel.
-pub fn Ranking.new(arrivals: [u32], zones: [Zone]) -> Ranking {
-  require arrivals.size == zones.size, zones.size < 1 << 32
-  claim result.spares(zones)
+// Whether every sealed pixel is among the first `deadline` to go.
+pub spec fn Ranking.unseals_within(self, zones: [Zone], deadline: Int) -> Bool {
+  @order.size == zones.size and every rank, pixel in @order {
+    if zones[pixel] is :sealed { rank < deadline }
+  }
+}
 
-  var order = List.filled_by(zones.size, pixel => Pixel(pixel))
-  order.sort_by_int(pixel => Int(arrivals[pixel]))
-  order.sort_by_int(pixel => tier(zones[pixel]))  // The sort is stable.
+pub data TooMuchSealed { pixels: Size }
+
+// Ranks the pixels of each zone by when the front arrived. Both lists have an item for each pixel.
+// The sealed ones have to be among the first `deadline`.
+pub fn Ranking.new(arrivals: [u32], zones: [Zone], deadline: Size) -> Ranking {
+  require arrivals.size == zones.size, zones.size < 1 << 32
+  claim fails == (zones.count(zone => zone is :sealed) > deadline)
+  claim if succeeds {
+    result.spares(zones) and result.unseals_within(zones, deadline)
+  }
+
+  var groups = group(zones)
+  if groups.sealed.size > deadline { fail TooMuchSealed { pixels: groups.sealed.size } }
+  groups.sort(arrivals, zones)
+  order = merge(groups.open, groups.sealed, deadline) + groups.protected
+  proof lists_each_pixel_once(order, zones.size)
   Ranking { order }
+}
+
+spec fn all_pixels(count: Int) -> [Pixel] { range_list(0, count).map(pixel => Pixel.wrap(pixel)) }
+
+proof fn lists_each_pixel_once(order: [Pixel], count: Size) {
+  require count < 1 << 32, is_permutation(order, all_pixels(count))
+  claim order.size == count and order.all_distinct(pixel => pixel)
+  claim every pixel in order { pixel < count }
+  claim every pixel in 0..count {
+    any listed in order { listed == pixel }
+  }
+
+  permutation_distinct(order, all_pixels(count), pixel => pixel)
+  permutation_has_same_items(order, all_pixels(count))
+  prove every pixel in 0..count { all_pixels(count)[pixel] == pixel }
+}
+
+data Groups { open: List<Pixel> = [], sealed: List<Pixel> = [], protected: List<Pixel> = [] }
+
+spec fn Groups.all(self) -> [Pixel] { @open + @sealed + @protected }
+
+spec fn Groups.follow(self, zones: [Zone]) -> Bool {
+  @open.all(pixel => pixel < zones.size and zones[pixel] is :open)
+    and @sealed.all(pixel => pixel < zones.size and zones[pixel] is :sealed)
+    and @protected.all(pixel => pixel < zones.size and zones[pixel] is :protected(_))
+}
+
+fn group(zones: [Zone]) -> Groups {
+  require zones.size < 1 << 32
+  claim is_permutation(result.all(), all_pixels(zones.size)) and result.follow(zones)
+  claim result.sealed.size == zones.count(zone => zone is :sealed)
+
+  var groups = Groups {}
+  for pixel, zone in zones {
+    invariant is_permutation(groups.all(), all_pixels(pixel)) and groups.follow(zones)
+    invariant groups.sealed.size == zones[..pixel].count(done => done is :sealed)
+
+    prove all_pixels(pixel + 1) == all_pixels(pixel) + [Pixel(pixel)]
+    match zone {
+      :open => groups.open.push(Pixel(pixel))
+      :sealed => groups.sealed.push(Pixel(pixel))
+      :protected(_) => groups.protected.push(Pixel(pixel))
+    }
+  }
+
+  groups
+}
+
+fn Groups.sort(edit self, arrivals: [u32], zones: [Zone]) {
+  proved require @follow(zones)
+  claim is_permutation(@all(), (old self).all()) and @follow(zones)
+  claim @sealed.size == old @sealed.size
+  claim @protected.sorted((a, b) => must_precede(zones[a], zones[b]))
+
+  @open.sort_by_int(pixel => Int(arrivals[pixel]))
+  @sealed.sort_by_int(pixel => Int(arrivals[pixel]))
+  @protected.sort_by_int(pixel => Int(arrivals[pixel]))
+  @protected.sort_by_int(pixel => shape_number(zones[pixel]))  // The sort is stable.
+}
+
+fn shape_number(zone: Zone) -> Int {
+  :protected(number) = zone else panic("only protected pixels are sorted by shape")
+  Int(number)
+}
+
+// The sealed pixels wait for all the open ones, if there's time. Otherwise the barriers give way
+// early and the two go side by side, since a front that stopped to wait would look like a fault.
+fn merge(open: [Pixel], sealed: [Pixel], deadline: Size) -> List<Pixel> {
+  require sealed.size <= deadline
+  claim is_permutation(result, open + sealed)
+  claim every rank, pixel in result { rank < deadline or open.has(pixel) }
+
+  early = deadline - sealed.size
+  if early >= open.size { return open + sealed }
+  alone = early - early / 4
+  open[..alone] + interleave(open[alone..early], sealed) + open[early..]
+}
+
+// Keeps each list's order, and spreads both evenly over the result.
+fn interleave(a: [Pixel], b: [Pixel]) -> List<Pixel> {
+  claim is_permutation(result, a + b)
+
+  var mixed = List<Pixel>(), i = 0, j = 0
+  while i < a.size or j < b.size {
+    invariant 0 <= i <= a.size and 0 <= j <= b.size
+    invariant every pixel: Pixel {
+      mixed.count_of(pixel) == a[..i].count_of(pixel) + b[..j].count_of(pixel)
+    }
+
+    if j == b.size or (i < a.size and i * b.size <= j * a.size) {
+      mixed.push(a[i])
+      i += 1
+    } else {
+      mixed.push(b[j])
+      j += 1
+    }
+  }
+
+  mixed
 }
