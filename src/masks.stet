@@ -1,5 +1,5 @@
 // Fits a ranking to a schedule, to make the mask of each frame and the gray master.
-import ./ranking { Ranking }
+import ./ranking { Ranking, Zone, must_precede }
 import ./schedule { Frame, PixelCount, Schedule }
 
 const gray_levels = 65_536
@@ -32,6 +32,25 @@ pub proof fn no_pixel_returns(dissolve: Dissolve, earlier: Frame, later: Frame, 
 
 pub proof fn nothing_is_left(dissolve: Dissolve) {
   claim every is_gone in dissolve.mask(dissolve.schedule.frames()) { is_gone }
+}
+
+// No frame has lost a protected pixel while it still shows one that has to go first.
+pub proof fn protected_shapes_wait(
+  dissolve: Dissolve,
+  zones: [Zone],
+  frame: Frame,
+  first: Size,
+  second: Size,
+) {
+  require dissolve.ranking.spares(zones), frame <= dissolve.schedule.frames()
+  require first < zones.size, second < zones.size, must_precede(zones[first], zones[second])
+  claim if dissolve.mask(frame)[second] { dissolve.mask(frame)[first] }
+}
+
+pub proof fn sealed_areas_go_in_time(dissolve: Dissolve, zones: [Zone], frame: Frame, pixel: Size) {
+  require frame <= dissolve.schedule.frames(), pixel < zones.size, zones[pixel] is :sealed
+  require dissolve.ranking.unseals_within(zones, dissolve.schedule.gone[frame])
+  claim dissolve.mask(frame)[pixel]
 }
 
 // The grays below this one are gone in the frame. Each frame gets an equal share of the grays.

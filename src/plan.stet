@@ -100,6 +100,13 @@ fn terrain_for(scene: Scene, zones: [Zone], take is_barrier: List<Bool>) -> Terr
 
 // A percentage is rounded to the nearest pixel, and a half is rounded up.
 fn pixel_count(amount: Amount, area: PixelCount, unprotected: PixelCount) -> PixelCount {
+  claim if amount is :percent(percent) {
+    2 * (1_000_000 * result - area * percent.units).abs() <= 1_000_000
+  }
+
+  claim if amount is :pixels(count) { result == count }
+  claim if amount is :unprotected { result == unprotected }
+
   match amount {
     :percent(percent) => (area * percent.units + 500_000) / 1_000_000
     :pixels(count) => count
@@ -108,6 +115,16 @@ fn pixel_count(amount: Amount, area: PixelCount, unprotected: PixelCount) -> Pix
 }
 
 fn schedule_for(scene: Scene, unprotected: PixelCount) -> Schedule {
+  claim if succeeds {
+    result.frames() == scene.frames and result.pixels() == scene.canvas.area()
+  }
+
+  claim if succeeds {
+    every goal in scene.goals {
+      result.gone[goal.frame] == pixel_count(goal.amount, scene.canvas.area(), unprotected)
+    }
+  }
+
   area = scene.canvas.area()
   goals = scene.goals.sorted_by(goal => goal.frame)
   keys = goals.map(goal => Keyframe {

@@ -1,3 +1,5 @@
+import ./grain
+
 // Shows a frame of a scene that's one row high, with a dot for each pixel that's gone.
 fn shown(plan: Plan, frame: schedule.Frame) -> Text {
   plan.dissolve.mask(frame).map(is_gone => if is_gone { "." } else { "#" }).join("")
@@ -66,4 +68,53 @@ test "a schedule with no time for a sealed area is refused" {
   expect strip("barrier point 6 0\nat 9 2px") fails Mistake { line: none, .. }
   expect shown(strip("barrier point 6 0\nat 9 3px"), 9) == "#######..."
   expect shown(strip("barrier point 6 0\nat 9 2px\nstart point 9 0"), 9) == ".########."
+}
+
+type Small = Int where 0 <= it <= 7
+data Patch { x: Small, y: Small, width: Small, height: Small }
+
+fn Patch.text(self) -> Text { "rectangle {@x} {@y} {@width + 1} {@height + 1}" }
+
+fn Patch.covers(self, pixel: Int) -> Bool {
+  @x <= pixel % 9 <= @x + @width and @y <= pixel / 9 <= @y + @height
+}
+
+// The picture is 9 by 8. It starts in the last column, which no patch's corner is in, and a wall
+// down one of the other columns seals off what's to its left.
+test "any scene keeps the rules, from its text to its masks" (
+  material: grain.Material,
+  seed: u32,
+  wall: Small,
+  patches: [Patch; 3],
+  halfway: u8,
+) {
+  gone_halfway = Int(halfway) % 72
+  protections = patches.map(patch => "protect {patch.text()}").join("\n")
+  dissolve = Plan(scene.parse("""
+    size 9 8
+    frames 7
+    grain {material.name} 4
+    seed {seed}
+    start point 8 3
+    barrier line 1 {wall} 0 {wall} 7
+    {protections}
+    at 3 {gone_halfway}px
+    at 6 71px
+    """)).dissolve
+
+  // The last patch over each pixel, or -1.
+  tiers = List.filled_by(72, pixel => patches.find_last_where(patch => patch.covers(pixel)) else -1)
+  expect dissolve.mask(3).count(is_gone => is_gone) == gone_halfway
+  for frame in 1..=7 {
+    mask = dissolve.mask(frame)
+    var last_begun = -1
+    for pixel, is_gone in mask {
+      if is_gone { last_begun = max(last_begun, tiers[pixel]) }
+    }
+
+    for pixel, tier in tiers {
+      is_sealed = tier == -1 and pixel % 9 < wall
+      if tier < last_begun or (is_sealed and frame >= 6) { expect mask[pixel] }
+    }
+  }
 }
