@@ -4,6 +4,7 @@ import io
 import system
 import ./output
 import ./plan { Plan }
+import ./report
 import ./scene { Mistake }
 
 // Makes the masks for a dissolve: master.ppm, and frame_00001.ppm onward.
@@ -18,6 +19,7 @@ fn run(options: Options) {
   described = scene.parse(io.read_text(options.scene.path()))
   planned = Plan(described)
   output.save(planned.dissolve, described.canvas, options.folder.path())
+  io.write_stdout(report.describe(described, planned))
 }
 
 fn report_mistake(file: cli.File, mistake: Mistake) -> u8 {

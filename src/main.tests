@@ -13,7 +13,10 @@ fn with_tool(body: fn()) {
 
 test "the master and each frame are saved" with scenarios {
   with_tool(() => {
-    expect run_command("two masks").exit_code == 0
+    expect run_command("two masks") == CommandResult {
+      stdout: "frame    removed       gone\n    1          1          1\n    2          1          2\n",
+    }
+
     expect read_file_bytes("masks/frame_00001.ppm")
       == concat(["P6\n2 1\n255\n", [255, 255, 255, 0, 0, 0]])
     expect read_file_bytes("masks/frame_00002.ppm") == concat(["P6\n2 1\n255\n", [0; 6]])
