@@ -117,16 +117,17 @@ fn shape_number(zone: Zone) -> Int {
   Int(number)
 }
 
-// The sealed pixels wait for all the open ones, if there's time. Otherwise the barriers give way
-// early and the two go side by side, since a front that stopped to wait would look like a fault.
+// The sealed pixels go side by side with up to a quarter of the open ones. That keeps a small
+// pocket from vanishing in one frame, and a front that can't finish by the deadline from standing
+// still. A large area that has the time waits for all the open pixels.
 fn merge(open: [Pixel], sealed: [Pixel], deadline: Size) -> List<Pixel> {
   require sealed.size <= deadline
   claim is_permutation(result, open + sealed)
   claim every rank, pixel in result { rank < deadline or open.has(pixel) }
 
-  early = deadline - sealed.size
-  if early >= open.size { return open + sealed }
-  alone = early - early / 4
+  early = min(deadline - sealed.size, open.size)
+  beside = if early < open.size { early / 4 } else { max(early / 4 - sealed.size, 0) }
+  alone = early - beside
   open[..alone] + interleave(open[alone..early], sealed) + open[early..]
 }
 

@@ -13,11 +13,19 @@ fn with_pocket(deadline: Size) -> Ranking {
   Ranking(List.filled_by(14, pixel => u32(pixel)), zones, deadline)
 }
 
-test "a sealed area waits for the open one if there's time" {
-  expect with_pocket(14).order == [0, 1, 2, 3, 4, 5, 6, 7, 8, 9, 10, 11, 12, 13]
+test "a large sealed area waits for the open one if there's time" {
+  zones = List.filled(12, Zone.open) + List.filled(3, Zone.sealed)
+  in_order = List.filled_by(15, pixel => u32(pixel))
+  expect Ranking(in_order, zones, 15).order == in_order
 }
 
-test "otherwise it goes beside the open one, and meets its deadline" {
+test "a small one is spread over the end of the open one" {
+  zones = List.filled(40, Zone.open) + List.filled(2, Zone.sealed)
+  expect Ranking(List.filled_by(42, pixel => u32(pixel)), zones, 42).order[32..]
+    == [32, 40, 33, 34, 35, 36, 41, 37, 38, 39]
+}
+
+test "one that's short of time goes beside the open one, and meets its deadline" {
   expect with_pocket(12).order == [0, 1, 2, 3, 4, 5, 6, 7, 8, 12, 9, 13, 10, 11]
   expect with_pocket(2).order[..3] == [12, 13, 0]
   expect with_pocket(1) fails TooMuchSealed { pixels: 2 }
