@@ -1,5 +1,6 @@
 // Turns a scene into a dissolve.
 import ./front { Terrain }
+import ./kindling
 import ./masks { Dissolve }
 import ./ranking { Pixel, Ranking, Zone }
 import ./scene { Amount, Goal, Mark, Mistake, Scene }
@@ -31,7 +32,7 @@ pub fn Plan.new(scene: Scene) -> Plan {
   is_barrier = barrier_map(scene)
   starts = start_pixels(scene, is_barrier)
 
-  arrivals = front.spread(terrain_for(scene, zones, is_barrier), starts)
+  arrivals = front.spread(terrain_for(scene, starts, zones, is_barrier), starts)
   for pixel, edit zone in zones {
     if zone is :open and arrivals.is_sealed(pixel) { zone = :sealed }
   }
@@ -88,8 +89,14 @@ fn start_pixels(scene: Scene, is_barrier: [Bool]) -> List<Pixel> {
   })
 }
 
-fn terrain_for(scene: Scene, zones: [Zone], take is_barrier: List<Bool>) -> Terrain {
+fn terrain_for(
+  scene: Scene,
+  starts: [Pixel],
+  zones: [Zone],
+  take is_barrier: List<Bool>,
+) -> Terrain {
   var resistance = scene.grain.resistance(scene.canvas)
+  kindling.kindle(edit resistance, scene.canvas, starts, scene.grain.size)
   for pixel, zone in zones {
     if is_barrier[pixel] { resistance[pixel] *= barrier_drag }
     if zone is :protected(_) { resistance[pixel] *= protected_drag }
