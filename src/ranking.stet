@@ -117,17 +117,18 @@ fn shape_number(zone: Zone) -> Int {
   Int(number)
 }
 
-// The sealed pixels go side by side with up to a quarter of the open ones. That keeps a small
-// pocket from vanishing in one frame, and a front that can't finish by the deadline from standing
-// still. A large area that has the time waits for all the open pixels.
+// The sealed pixels go after the open ones, or as late as the deadline lets them. Some open pixels
+// go beside them, so that a small pocket doesn't vanish in one frame, and so that a front that has
+// to finish after the deadline doesn't stand still.
 fn merge(open: [Pixel], sealed: [Pixel], deadline: Size) -> List<Pixel> {
   require sealed.size <= deadline
   claim is_permutation(result, open + sealed)
   claim every rank, pixel in result { rank < deadline or open.has(pixel) }
 
   early = min(deadline - sealed.size, open.size)
-  beside = if early < open.size { early / 4 } else { max(early / 4 - sealed.size, 0) }
-  alone = early - beside
+  for_pocket = early / 4 - sealed.size
+  for_front = if early < open.size { early / 24 } else { 0 }
+  alone = early - max(for_pocket, for_front)
   open[..alone] + interleave(open[alone..early], sealed) + open[early..]
 }
 

@@ -7,26 +7,23 @@ test "protected shapes go last and in order, however early the front reached the
   expect Ranking([0, 2, 1, 4, 3], zones, 0).order == [4, 3, 2, 1, 0]
 }
 
-// Twelve open pixels and then two sealed ones, which the front reached from left to right.
-fn with_pocket(deadline: Size) -> Ranking {
-  zones = List.filled(12, Zone.open) + List.filled(2, Zone.sealed)
-  Ranking(List.filled_by(14, pixel => u32(pixel)), zones, deadline)
+// The front reached the pixels from left to right, and the sealed ones are on the right.
+fn ranked(open: Size, sealed: Size, deadline: Size) -> List<Pixel> {
+  zones = List.filled(open, Zone.open) + List.filled(sealed, Zone.sealed)
+  Ranking(List.filled_by(zones.size, pixel => u32(pixel)), zones, deadline).order
 }
 
 test "a large sealed area waits for the open one if there's time" {
-  zones = List.filled(12, Zone.open) + List.filled(3, Zone.sealed)
-  in_order = List.filled_by(15, pixel => u32(pixel))
-  expect Ranking(in_order, zones, 15).order == in_order
+  expect ranked(12, 3, 15).is_sorted()
 }
 
 test "a small one is spread over the end of the open one" {
-  zones = List.filled(40, Zone.open) + List.filled(2, Zone.sealed)
-  expect Ranking(List.filled_by(42, pixel => u32(pixel)), zones, 42).order[32..]
-    == [32, 40, 33, 34, 35, 36, 41, 37, 38, 39]
+  expect ranked(40, 2, 42)[32..] == [32, 40, 33, 34, 35, 36, 41, 37, 38, 39]
 }
 
-test "one that's short of time goes beside the open one, and meets its deadline" {
-  expect with_pocket(12).order == [0, 1, 2, 3, 4, 5, 6, 7, 8, 12, 9, 13, 10, 11]
-  expect with_pocket(2).order[..3] == [12, 13, 0]
-  expect with_pocket(1) fails TooMuchSealed { pixels: 2 }
+test "one that's short of time goes as late as it can, while the open front creeps on" {
+  expect ranked(50, 12, 60)[45..]
+    == [45, 46, 50, 51, 52, 53, 54, 55, 47, 56, 57, 58, 59, 60, 61, 48, 49]
+  expect ranked(12, 2, 2)[..3] == [12, 13, 0]
+  expect ranked(12, 2, 1) fails TooMuchSealed { pixels: 2 }
 }
