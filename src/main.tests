@@ -60,3 +60,24 @@ test "each other failure has a message and an exit code" with scenarios {
 test "two runs into one folder don't mix their masks" with scenarios {
   with_tool(() => check_concurrent("two masks", "three masks"))
 }
+
+// Whether the folder has no master, or else has just the frames that belong to its master.
+fn is_whole_if_marked() -> Bool {
+  master = read_file_bytes("masks/master.ppm") else return true
+  width = if master.starts_with("P6\n2 1\n") { 2 } else { 3 }
+  [1, 2, 3].all(frame => match read_file_bytes("masks/frame_0000{frame}.ppm") {
+    some(mask) =>
+      frame <= width and mask.starts_with("P6\n{width} 1\n") and mask.size == 11 + 3 * width
+    none => frame > width
+  })
+}
+
+test "whatever fails, a folder with a master has just that dissolve's frames" with scenarios {
+  with_tool(() => {
+    expect run_command("three masks").exit_code == 0
+    simulate(() => { _ = run_command("two masks") })
+    expect is_whole_if_marked()
+    expect run_command("two masks").exit_code == 0
+    expect read_file_bytes("masks/master.ppm") is not none and is_whole_if_marked()
+  })
+}
