@@ -17,3 +17,22 @@
 5. The front goes around my barriers, and doesn't leak through them while they hold.
 6. The gray master and the frames show the same dissolve.
 7. The same scene always gives the same masks.
+
+## Other rules
+- The picture is whole just before frame 1, so frame 1 has already lost some, unless `at 1 0%` says
+  otherwise.
+- Half a pixel in a percentage is rounded up. Between two amounts, a frame's total is rounded down.
+- Amounts may be in any order. One that goes back, repeats a frame, is after the final frame, is
+  more than the picture or leaves something in the final frame is refused.
+- A barrier's own pixels aren't spared. The front eats them slowly, and doesn't come out of them.
+- A sealed area goes after the open picture if the schedule has time for that. If not, it goes as
+  late as it can, and a little of the open picture is left for the final frame.
+- A sealed area that's under a quarter of the open picture's size overlaps the end of it, so that it
+  doesn't vanish at once.
+- An area behind two barriers goes after the area between them.
+- A protected shape slows the front, and doesn't seal anything off.
+- A shape that's wholly off the picture is refused, and so is a start that's wholly under a barrier.
+- A line or a ring covers the pixels within half its width, and a polygon includes its outline and
+  is filled by the even-odd rule.
+- Coordinates and lengths are at most a million in size.
+- A scene that's refused changes no files.
