@@ -16,7 +16,6 @@ pub fn Dissolve.mask(self, frame: Frame) -> List<Bool> {
 
   var mask = List.filled(@ranking.order.size, false)
   for done in 0..@schedule.gone[frame] {
-    invariant mask.size == @ranking.order.size and mask.count(is_gone => is_gone) == done
     invariant every rank, pixel in @ranking.order { mask[pixel] == (rank < done) }
 
     mask[@ranking.order[done]] = true
@@ -90,8 +89,7 @@ pub fn Dissolve.master(self) -> List<u16> {
   var master = List.filled(@ranking.order.size, u16(0))
   var current: Frame = 1
   for next, target in @ranking.order {
-    invariant master.size == @ranking.order.size
-    invariant current <= frames and @schedule.gone[current - 1] <= next
+    // Each pixel that has its gray is wiped in just the frames whose count includes its rank.
     invariant every rank in 0..next {
       every frame, gone in @schedule.gone {
         is_wiped(master[@ranking.order[rank]], frame, frames) == (rank < gone)

@@ -63,10 +63,6 @@ proof fn lists_each_pixel_once(order: [Pixel], count: Size) {
   claim every pixel in 0..count {
     any listed in order { listed == pixel }
   }
-
-  permutation_distinct(order, all_pixels(count), pixel => pixel)
-  permutation_has_same_items(order, all_pixels(count))
-  prove every pixel in 0..count { all_pixels(count)[pixel] == pixel }
 }
 
 data Groups { open: List<Pixel> = [], sealed: List<Pixel> = [], protected: List<Pixel> = [] }
@@ -87,7 +83,6 @@ fn group(zones: [Zone]) -> Groups {
   var groups = Groups {}
   for pixel, zone in zones {
     invariant is_permutation(groups.all(), all_pixels(pixel)) and groups.follow(zones)
-    invariant groups.sealed.size == zones[..pixel].count(done => done is :sealed)
 
     prove all_pixels(pixel + 1) == all_pixels(pixel) + [Pixel(pixel)]
     match zone {

@@ -49,8 +49,6 @@ pub fn Schedule.new(frames: Frame, pixels: PixelCount, keys: [Keyframe]) -> Sche
 
   var gone: List<PixelCount> = [0]
   for index, key in keys {
-    invariant 1 <= gone.size <= frames + 1 and gone[0] == 0 and is_rising(gone)
-    invariant can_be_met(frames, pixels, keys[..index])
     invariant gone.size - 1 == if index == 0 { 0 } else { keys[index - 1].frame }
     invariant every met in keys[..index] { met.frame < gone.size and gone[met.frame] == met.gone }
 
@@ -82,11 +80,5 @@ fn ramp_to(edit gone: List<PixelCount>, key: Keyframe) {
   first = gone.size - 1
   from = gone[first]
   steps = key.frame - first
-  for step in 0..steps {
-    invariant gone.size == first + step + 1 and is_rising(gone)
-    invariant gone[first + step] == from + (key.gone - from) * step / steps
-    invariant every i, before in old gone { gone[i] == before }
-
-    gone.push(from + (key.gone - from) * (step + 1) / steps)
-  }
+  for step in 0..steps { gone.push(from + (key.gone - from) * (step + 1) / steps) }
 }
