@@ -29,7 +29,7 @@
   late as it can, and a little of the open picture is left for the final frame.
 - A sealed area that's under a quarter of the open picture's size overlaps the end of it, so that it
   doesn't vanish at once.
-- An area behind two barriers goes after the area between them.
+- An area behind two separate barriers goes after the area between them.
 - A protected shape slows the front, and doesn't seal anything off.
 - A shape that's wholly off the picture is refused, and so is a start that's wholly under a barrier.
 - A line or a ring covers the pixels within half its width, and a polygon includes its outline and

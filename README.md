@@ -46,7 +46,7 @@ On four cores, 96 frames of 1920 by 1080 take about 3 seconds, and 48 of 3840 by
 Proved, for any scene that's accepted:
 
 - Each frame's mask has lost exactly the schedule's number of pixels, and the final one has lost
-  them all. The schedule meets every `at`, with a percentage rounded to the nearest pixel.
+  them all. The schedule meets every `at` that's a count or a percentage, to the nearest pixel.
 - A pixel that's gone never returns.
 - No pixel that's marked as protected goes while an unprotected one, or one of an earlier shape,
   remains.
@@ -56,7 +56,7 @@ Proved, for any scene that's accepted:
 Only tested:
 
 - Marking those pixels: which ones a shape covers, and which ones the barriers seal off (against a
-  plain flood fill). Counting them for `unprotected`, too.
+  plain flood fill). So is the amount `unprotected`.
 - That the front is round, slows with the resistance and doesn't leak through barriers.
 - Reading the scene, the even pace between amounts, the printed report, and that the same scene
   gives the same masks.

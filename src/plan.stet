@@ -25,6 +25,13 @@ pub fn Plan.new(scene: Scene) -> Plan {
   }
 
   claim if succeeds { result.dissolve.schedule.frames() == scene.frames }
+  claim if succeeds {
+    every goal in scene.goals {
+      goal.amount is :unprotected
+        or result.dissolve.schedule.gone[goal.frame]
+          == pixel_count(goal.amount, scene.canvas.area(), 0)
+    }
+  }
 
   // Most of a scene's mistakes are found before the slow work starts.
   var zones = protected_zones(scene)
