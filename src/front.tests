@@ -83,3 +83,101 @@ test "each pixel gets one turn, and is sealed only if a flood can't reach it" (
   expect List.filled_by(24, pixel => not arrivals.is_sealed(pixel))
     == reachable(width, is_barrier, start % 24)
 }
+
+test "the front doesn't hurry along the far side of a wall" {
+  turns = spread_over(["S....", "####.", ".....", ".....", "....."]).turns
+
+  // Past the gap, the bottom right corner is two steps away, and the wall's far end is four.
+  expect turns[24] < turns[10]
+}
+
+// About a quarter of the ground is barrier, which leaves walls with ways around them.
+type Quarter = Int where 0 <= it <= 3
+data Ground { quarter: Quarter, resistance: u8 }
+
+fn terrain_of(ground: [Ground; 30], width: Side) -> Terrain {
+  Terrain {
+    canvas: Canvas { width, height: 30 / width },
+    resistance: ground.map(cell => F32(cell.resistance) + 0.01),
+    is_barrier: ground.map(cell => cell.quarter == 3),
+  }
+}
+
+test "how fast a barrier is eaten makes no difference beside it, while it holds" (
+  ground: [Ground; 30],
+  start: u8,
+) {
+  terrain = terrain_of(ground, each(3, 5, 6))
+  orders = [F32(0.01), F32(1000)].map(drag => {
+    resistance = List.filled_by(30, pixel => {
+      if terrain.is_barrier[pixel] { drag } else { terrain.resistance[pixel] }
+    })
+
+    arrivals = spread(Terrain { ..terrain, resistance }, [start % 30])
+    List
+      .filled_by(30, pixel => pixel)
+      .filter(pixel => not terrain.is_barrier[pixel] and not arrivals.is_sealed(pixel))
+      .sorted_by(pixel => arrivals.turns[pixel])
+  })
+
+  expect orders[0] == orders[1]
+}
+
+// A slow model of the front, with no queue. A pixel that it hasn't reached has an infinite time.
+type Model { terrain: Terrain, starts: List<Pixel>, times: List<F64>, holds: List<Bool> }
+
+// When the front would get to a pixel from those that it has reached, found by bisection.
+fn Model.due(self, pixel: Int) -> F64 {
+  width = @terrain.canvas.width
+  var across = F64.infinity(), down = F64.infinity()
+  for from, time in @times {
+    if @holds[from] and not @terrain.is_barrier[pixel] { continue }
+    offset = ((from % width - pixel % width).abs(), (from / width - pixel / width).abs())
+    if offset == (1, 0) { across = min(across, time) }
+    if offset == (0, 1) { down = min(down, time) }
+  }
+
+  resistance = F64(@terrain.resistance[pixel])
+  var early = min(across, down), late = early + resistance
+  if late.is_finite() {
+    for _ in 0..50 {
+      time = (early + late) / 2.0
+      slope = max(time - across, 0.0).powi(2) + max(time - down, 0.0).powi(2)
+      if slope < resistance * resistance { early = time } else { late = time }
+    }
+  }
+
+  if @starts.has(Pixel(pixel)) { min(late, resistance) } else { late }
+}
+
+fn Model.soonest(self) -> F64 {
+  var soonest = F64.infinity()
+  for pixel, time in @times {
+    if not time.is_finite() { soonest = min(soonest, @due(pixel)) }
+  }
+
+  soonest
+}
+
+test "each turn goes to the pixel that a slow model has due next" (
+  ground: [Ground; 30],
+  places: [u8; 2],
+) {
+  terrain = terrain_of(ground, each(1, 5, 6))
+  starts = places.map(place => Pixel(place % 30))
+  arrivals = spread(terrain, starts)
+  times = List.filled(30, F64.infinity())
+  var model = Model { terrain, starts, times, holds: terrain.is_barrier }, is_sealed = false
+  for turn in 0..30 {
+    if not model.soonest().is_finite() {
+      is_sealed = true
+      for pixel, edit holds in model.holds { holds = holds and not model.times[pixel].is_finite() }
+    }
+
+    // The two round differently, so pixels that tie may go in either order.
+    pixel = arrivals.turns.find(u32(turn)) else panic("each turn is taken")
+    expect model.due(pixel) - model.soonest() < 1e-9
+    expect arrivals.is_sealed(pixel) == is_sealed
+    model.times[pixel] = model.due(pixel)
+  }
+}
