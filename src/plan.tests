@@ -70,6 +70,59 @@ test "a schedule with no time for a sealed area is refused" {
   expect shown(strip("barrier point 6 0\nat 9 2px\nstart point 9 0"), 9) == ".########."
 }
 
+test "every barrier holds, and every start is used" {
+  corner = "size 3 3\nframes 2\nstart point 0 0\nbarrier line 1 1 1 2 1\nbarrier point 1 2"
+  expect Plan(scene.parse(corner)).zones == List.filled(8, Zone.open) + [:sealed]
+  between = strip("barrier point 2 0\nbarrier point 7 0\nstart point 9 0")
+  expect between.zones.count(zone => zone is :sealed) == 4
+}
+
+test "the part of a start that's under a barrier starts nothing" {
+  expect strip("barrier rectangle 5 0 4 1\nstart rectangle 6 0 4 1").dissolve.master()
+    == strip("barrier rectangle 5 0 4 1\nstart point 9 0").dissolve.master()
+}
+
+test "a sealed area is eaten from its barrier inward" {
+  plan = Plan(scene.parse("size 10 1\nframes 10\nstart point 9 0\nbarrier point 5 0\nat 9 100%"))
+  expect plan.dissolve.ranking.order == [9, 8, 7, 6, 5, 4, 3, 2, 1, 0]
+}
+
+// The order in which the pixels of a 41 by 41 picture go.
+fn order_in_square(lines: Str) -> List<Pixel> {
+  Plan(scene.parse("size 41 41\nframes 10\n{lines}")).dissolve.ranking.order
+}
+
+test "the grain, its size and the seed each shape the masks" {
+  material = each(grain.Material.all)
+  looks = ["{material.name} 8", "{material.name} 9", "{material.name} 8\nseed 1"]
+    + grain.Material.all.filter(other => other != material).map(other => "{other.name} 8")
+  orders = looks.map(look => order_in_square("start point 20 20\ngrain {look}"))
+  expect Set.of(orders).size == looks.size
+}
+
+test "plain ground has the grain's resistance, except that it's quicker near a start" {
+  described = scene.parse("size 60 1\nframes 1\nstart point 0 0\ngrain smoke 20\nseed 3")
+  terrain = terrain_for(described, [0], List.filled(60, Zone.open), List.filled(60, false))
+  plain = described.grain.resistance(described.canvas)
+  expect terrain.resistance[7..] == plain[7..]
+  expect terrain.resistance[0] < plain[0] / 100.0
+}
+
+// A grain that's far larger than the picture is the same on both sides of the start.
+test "a barrier is eaten more slowly than open ground" {
+  even = "size 21 1\nframes 21\nstart point 10 0\ngrain frost 1000000\n"
+  expect shown(Plan(scene.parse(even)), 17) == "##.................##"
+  expect shown(Plan(scene.parse(even + "barrier rectangle 0 0 10 1")), 17)
+    == "####................."
+}
+
+test "the front surrounds a protected shape, which goes from its rim inward" {
+  seed = each(0..4)
+  order = order_in_square("start point 0 20\ngrain paper 4\nseed {seed}\nprotect circle 20 20 10")
+  (middle, far_rim) = (Pixel(20 * 41 + 20), Pixel(20 * 41 + 30))
+  expect order.filter(pixel => pixel == middle or pixel == far_rim) == [far_rim, middle]
+}
+
 type Small = Int where 0 <= it <= 7
 data Patch { x: Small, y: Small, width: Small, height: Small }
 
