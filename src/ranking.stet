@@ -35,6 +35,18 @@ pub spec fn Ranking.unseals_within(self, zones: [Zone], deadline: Int) -> Bool {
   }
 }
 
+// Whether the pixels of each zone are listed in the order that the front reached them.
+pub spec fn is_in_arrival_order(pixels: [Pixel], arrivals: [u32], zones: [Zone]) -> Bool {
+  arrivals.size == zones.size
+    and pixels.all(pixel => pixel < zones.size)
+    and every later in 0..pixels.size {
+      every earlier in 0..later {
+        zones[pixels[earlier]] != zones[pixels[later]]
+          or arrivals[pixels[earlier]] <= arrivals[pixels[later]]
+      }
+    }
+}
+
 pub data TooMuchSealed { pixels: Size }
 
 // Ranks the pixels of each zone by when the front arrived. Both lists have an item for each pixel.
@@ -45,6 +57,8 @@ pub fn Ranking.new(arrivals: [u32], zones: [Zone], deadline: Size) -> Ranking {
   claim if succeeds {
     result.spares(zones) and result.unseals_within(zones, deadline)
   }
+
+  claim if succeeds { is_in_arrival_order(result.order, arrivals, zones) }
 
   var groups = group(zones)
   if groups.sealed.size > deadline { fail TooMuchSealed { pixels: groups.sealed.size } }
@@ -96,10 +110,13 @@ fn group(zones: [Zone]) -> Groups {
 }
 
 fn Groups.sort(edit self, arrivals: [u32], zones: [Zone]) {
-  proved require @follow(zones)
+  proved require @follow(zones), arrivals.size == zones.size
   claim is_permutation(@all(), (old self).all()) and @follow(zones)
   claim @sealed.size == old @sealed.size
   claim @protected.sorted((a, b) => must_precede(zones[a], zones[b]))
+  claim is_in_arrival_order(@open, arrivals, zones)
+  claim is_in_arrival_order(@sealed, arrivals, zones)
+  claim is_in_arrival_order(@protected, arrivals, zones)
 
   @open.sort_by_int(pixel => Int(arrivals[pixel]))
   @sealed.sort_by_int(pixel => Int(arrivals[pixel]))
@@ -119,6 +136,7 @@ fn merge(open: [Pixel], sealed: [Pixel], deadline: Size) -> List<Pixel> {
   require sealed.size <= deadline
   claim is_permutation(result, open + sealed)
   claim every rank, pixel in result { rank < deadline or open.has(pixel) }
+  claim keeps_order(result, open, sealed)
 
   early = min(deadline - sealed.size, open.size)
   for_pocket = early / 4 - sealed.size
@@ -127,9 +145,22 @@ fn merge(open: [Pixel], sealed: [Pixel], deadline: Size) -> List<Pixel> {
   open[..alone] + interleave(open[alone..early], sealed) + open[early..]
 }
 
+// Whether any two pixels of `mixed` come one from each list, or are in the order of their own.
+spec fn keeps_order(mixed: [Pixel], a: [Pixel], b: [Pixel]) -> Bool {
+  every later in 0..mixed.size {
+    every earlier in 0..later {
+      (a.has(mixed[earlier]) and b.has(mixed[later]))
+        or (b.has(mixed[earlier]) and a.has(mixed[later]))
+        or appears_before(a, mixed[earlier], mixed[later])
+        or appears_before(b, mixed[earlier], mixed[later])
+    }
+  }
+}
+
 // Keeps each list's order, and spreads both evenly over the result.
 fn interleave(a: [Pixel], b: [Pixel]) -> List<Pixel> {
   claim is_permutation(result, a + b)
+  claim keeps_order(result, a, b)
 
   var mixed = List<Pixel>(), i = 0, j = 0
   while i < a.size or j < b.size {
@@ -137,6 +168,9 @@ fn interleave(a: [Pixel], b: [Pixel]) -> List<Pixel> {
     invariant every pixel: Pixel {
       mixed.count_of(pixel) == a[..i].count_of(pixel) + b[..j].count_of(pixel)
     }
+
+    invariant every pixel in mixed { a[..i].has(pixel) or b[..j].has(pixel) }
+    invariant keeps_order(mixed, a, b)
 
     if j == b.size or (i < a.size and i * b.size <= j * a.size) {
       mixed.push(a[i])
