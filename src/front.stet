@@ -1,5 +1,7 @@
 // Spreads a front through a resistance by the fast marching method. Unlike a shortest path over the
 // grid, that keeps a front round where the resistance is even.
+part proofs/front
+
 import ./ranking { Pixel }
 import ./shapes { Canvas }
 
@@ -15,9 +17,29 @@ pub data Arrivals { turns: List<u32>, unsealed: Size }
 
 pub fn Arrivals.is_sealed(self, pixel: Int) -> Bool { @turns[pixel] >= @unsealed }
 
+// Whether the front may go straight from one pixel to another while the barriers hold.
+pub spec fn Terrain.allows(self, from: Int, to: Int) -> Bool {
+  @canvas.are_neighbors(from, to) and (@is_barrier[to] or not @is_barrier[from])
+}
+
 pub fn spread(terrain: Terrain, starts: [Pixel]) -> Arrivals {
   require starts.size > 0
   claim result.turns.size == terrain.canvas.area()
+
+  // Until the barriers give way, the front only gets to a pixel by a step that they allow.
+  claim every pixel, turn in result.turns {
+    result.is_sealed(pixel)
+      or starts.has(Pixel(pixel))
+      or any from, earlier in result.turns { earlier < turn and terrain.allows(from, pixel) }
+  }
+
+  // They don't give way until it has been everywhere that such steps lead.
+  claim every start in starts { start < result.turns.size and not result.is_sealed(start) }
+  claim every from in 0..result.turns.size {
+    every to in 0..result.turns.size {
+      if terrain.allows(from, to) and not result.is_sealed(from) { not result.is_sealed(to) }
+    }
+  }
 
   area = terrain.canvas.area()
   var front = Front {
@@ -26,10 +48,22 @@ pub fn spread(terrain: Terrain, starts: [Pixel]) -> Arrivals {
   }
 
   // A start that covers an area goes in the order of its grain, and not row by row.
-  for start in starts { front.expect_at(start, F64(terrain.resistance[start])) }
+  for done, start in starts {
+    invariant every pixel in 0..area { front.will_reach(pixel) == starts[..done].has(Pixel(pixel)) }
+    invariant every earlier in starts[..done] { earlier < area }
+
+    front.expect_at(start, F64(terrain.resistance[start]))
+  }
+
   front.advance(terrain)
   unsealed = front.reached
+  spec before_breaking = front.turns
   while not front.held_back.is_empty() {
+    invariant front.reached >= unsealed and front.turns.size == area
+    invariant every pixel, turn in before_breaking {
+      if turn == not_reached { front.turns[pixel] >= unsealed } else { front.turns[pixel] == turn }
+    }
+
     front.break_through(terrain)
     front.advance(terrain)
   }
@@ -54,25 +88,63 @@ type Front {
   held_back: List<Pixel> = [],  // Pixels that a barrier kept the front from.
   broken_before: Size = 0,      // Barriers that were reached before this turn no longer hold.
 }
+  claim @times.size == @turns.size < not_reached
+  claim @reached == @turns.count(turn => turn != not_reached)
+  claim every turn in @turns { turn == not_reached or turn < @reached }
+  claim every candidate in @candidates.items() { candidate.pixel < @turns.size }
+  // A pixel that has a time is never forgotten.
+  claim every pixel, time in @times {
+    time == F64.infinity()
+      or @turns[pixel] != not_reached
+      or any candidate in @candidates.items() { candidate.pixel == pixel }
+  }
 
 // Goes on until there's nowhere to go but through a barrier.
 fn Front.advance(edit self, terrain: Terrain) {
-  width = terrain.canvas.width
+  proved require @turns.size == terrain.canvas.area()
+  claim @candidates.is_empty() and @grew_from(old self)
+  claim @came_by_steps(old self, terrain)
+  claim @missed_no_step(old self, terrain)
+
   while @candidates.pop(is_sooner) is some(candidate) {
+    invariant @grew_from(old self)
+    invariant @came_by_steps(old self, terrain)
+    invariant @missed_no_step(old self, terrain)
+
     pixel = Int(candidate.pixel)
     if @turns[pixel] != not_reached { continue }
     @turns[pixel] = u32(@reached)
     @reached += 1
-
-    x = pixel % width
-    if x > 0 { @approach(terrain, pixel, pixel - 1) }
-    if x + 1 < width { @approach(terrain, pixel, pixel + 1) }
-    if pixel >= width { @approach(terrain, pixel, pixel - width) }
-    if pixel + width < @turns.size { @approach(terrain, pixel, pixel + width) }
+    @approach_neighbors(terrain, pixel)
   }
 }
 
+fn Front.approach_neighbors(edit self, terrain: Terrain, pixel: Int) {
+  proved require @turns.size == terrain.canvas.area(), @has_reached(pixel)
+  claim every to in 0..@turns.size {
+    @will_reach(to) == ((old self).will_reach(to) or @leads(terrain, pixel, to))
+  }
+
+  prove every to in 0..@turns.size {
+    terrain.canvas.are_neighbors(pixel, to) == is_one_step(terrain.canvas, pixel, to)
+  } by {
+    neighbors_by_position(terrain.canvas, pixel, to)
+  }
+
+  width = terrain.canvas.width
+  x = pixel % width
+  if x > 0 { @approach(terrain, pixel, pixel - 1) }
+  if x + 1 < width { @approach(terrain, pixel, pixel + 1) }
+  if pixel >= width { @approach(terrain, pixel, pixel - width) }
+  if pixel + width < @turns.size { @approach(terrain, pixel, pixel + width) }
+}
+
 fn Front.approach(edit self, terrain: Terrain, from: Int, to: Int) {
+  claim every other in 0..@turns.size {
+    @will_reach(other)
+      == ((old self).will_reach(other) or (other == to and @can_pass(terrain, from, to)))
+  }
+
   if @turns[to] != not_reached { return }
   if @can_pass(terrain, from, to) { @estimate(terrain, to) } else { @held_back.push(Pixel(to)) }
 }
@@ -92,6 +164,8 @@ fn Front.can_pass(self, terrain: Terrain, from: Int, to: Int) -> Bool {
 
 // Works out when the front gets to a pixel from those of its neighbors that it has reached.
 fn Front.estimate(edit self, terrain: Terrain, pixel: Int) {
+  claim @gained(old self, pixel)
+
   width = terrain.canvas.width
   x = pixel % width
   var across = F64.infinity(), down = F64.infinity()
@@ -114,6 +188,9 @@ fn crossing_time(across: F64, down: F64, resistance: F64) -> F64 {
 }
 
 fn Front.expect_at(edit self, pixel: Int, time: F64) {
+  require time < F64.infinity()  // Otherwise the pixel would be left out, as if it were sealed off.
+  claim @gained(old self, pixel)
+
   if time < @times[pixel] {
     @times[pixel] = time
     @candidates.push(Candidate { time, pixel: Pixel(pixel) }, is_sooner)

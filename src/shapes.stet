@@ -15,6 +15,13 @@ pub data Canvas { width: Side, height: Side }
 
 pub fn Canvas.area(self) -> Int { @width * @height }
 
+// Whether two of the canvas's pixels are side by side, or one is just above the other.
+pub spec fn Canvas.are_neighbors(self, a: Int, b: Int) -> Bool {
+  0 <= a < @area()
+    and 0 <= b < @area()
+    and (a % @width - b % @width).abs() + (a / @width - b / @width).abs() == 1
+}
+
 // The middle of a pixel. The top left one is at 0, 0.
 pub data Point { x: Coordinate, y: Coordinate }
 
