@@ -33,3 +33,30 @@ pub spec fn is_amount(scene: Scene, amount: Amount, count: Int) -> Bool {
     :unprotected => count == unprotected_count(scene)
   }
 }
+
+pub spec fn is_barrier(scene: Scene, pixel: Int) -> Bool {
+  any mark in scene.barriers { covers(scene, mark, pixel) }
+}
+
+pub spec fn is_start(scene: Scene, pixel: Int) -> Bool {
+  not is_barrier(scene, pixel) and any mark in scene.starts { covers(scene, mark, pixel) }
+}
+
+// The front moves across or down. It may go into a barrier and along one, but not out of one.
+pub spec fn is_step(scene: Scene, from: Int, to: Int) -> Bool {
+  scene.canvas.are_neighbors(from, to) and (is_barrier(scene, to) or not is_barrier(scene, from))
+}
+
+// Whether at most this many steps lead from a start to the pixel.
+pub spec fn is_within_steps(scene: Scene, pixel: Int, steps: Int) -> Bool {
+  decreases max(steps, 0)
+
+  is_start(scene, pixel)
+    or (steps > 0 and any from in 0..scene.canvas.area() {
+      is_step(scene, from, pixel) and is_within_steps(scene, from, steps - 1)
+    })
+}
+
+pub spec fn is_sealed_off(scene: Scene, pixel: Int) -> Bool {
+  every steps: Size { not is_within_steps(scene, pixel, steps) }
+}

@@ -1,5 +1,7 @@
 // Turns a scene into a dissolve.
-import ./front { Terrain }
+part proofs/plan
+
+import ./front { Arrivals, Terrain }
 import ./kindling
 import ./masks { Dissolve }
 import ./meaning
@@ -26,8 +28,32 @@ pub spec fn protects_as_told(zones: [Zone], scene: Scene) -> Bool {
   }
 }
 
+// Whether the zones seal just the unprotected pixels that no way leads to.
+pub spec fn seals_as_told(zones: [Zone], scene: Scene) -> Bool {
+  every pixel, zone in zones {
+    zone is :protected(_) or (zone is :sealed) == meaning.is_sealed_off(scene, pixel)
+  }
+}
+
+// Whether each open pixel is a start, or is a step from one that goes sooner or is protected.
+pub spec fn goes_by_steps(order: [Pixel], zones: [Zone], scene: Scene) -> Bool {
+  order.size == zones.size and every rank, pixel in order {
+    zones.get(pixel) != :open or meaning.is_start(scene, pixel) or any from, zone in zones {
+      meaning.is_step(scene, from, pixel)
+        and (zone is :protected(_) or order[..rank].has(Pixel.wrap(from)))
+    }
+  }
+}
+
 pub fn Plan.new(scene: Scene) -> Plan {
-  claim if succeeds { protects_as_told(result.zones, scene) }
+  claim if succeeds {
+    protects_as_told(result.zones, scene) and seals_as_told(result.zones, scene)
+  }
+
+  claim if succeeds {
+    goes_by_steps(result.dissolve.ranking.order, result.zones, scene)
+  }
+
   claim if succeeds { result.dissolve.ranking.spares(result.zones) }
   claim if succeeds {
     result.dissolve.ranking.unseals_within(
@@ -47,20 +73,36 @@ pub fn Plan.new(scene: Scene) -> Plan {
   var zones = protected_zones(scene)
   prove zones.count(zone => zone is :open) == meaning.unprotected_count(scene)
   timing = schedule_for(scene, zones.count(zone => zone is :open))
-  is_barrier = barrier_map(scene)
-  starts = start_pixels(scene, is_barrier)
-
-  arrivals = front.spread(terrain_for(scene, starts, zones, is_barrier), starts)
-  for pixel, edit zone in zones {
-    if zone is :open and arrivals.is_sealed(pixel) { zone = :sealed }
-  }
+  arrivals = arrivals_for(scene, zones)
+  mark_sealed(edit zones, arrivals)
+  proof finds_what_is_sealed(arrivals, scene)
 
   deadline = timing.gone[scene.frames - 1]
   ranked = Ranking(arrivals.turns, zones, deadline) catch sealed {
     fail no_time_for(sealed.pixels, deadline)
   }
 
+  proof ranks_by_steps(ranked, zones, arrivals, scene)
   Plan { dissolve: Dissolve { ranking: ranked, schedule: timing }, zones }
+}
+
+fn arrivals_for(scene: Scene, zones: [Zone]) -> Arrivals {
+  claim if succeeds { follows_barriers(result, scene) }
+
+  is_barrier = barrier_map(scene)
+  starts = start_pixels(scene, is_barrier)
+  front.spread(terrain_for(scene, starts, zones, is_barrier), starts)
+}
+
+fn mark_sealed(edit zones: [Zone], arrivals: Arrivals) {
+  require zones.size == arrivals.turns.size
+  claim every pixel, zone in old zones {
+    zones[pixel] == if zone is :open and arrivals.is_sealed(pixel) { :sealed } else { zone }
+  }
+
+  for pixel, edit zone in zones {
+    if zone is :open and arrivals.is_sealed(pixel) { zone = :sealed }
+  }
 }
 
 fn no_time_for(sealed: Int, deadline: Int) -> Mistake {
@@ -79,21 +121,6 @@ fn pixels_of(mark: Mark, scene: Scene) -> List<Pixel> {
   }
 
   pixels
-}
-
-// Whether the zones are what the first `count` protected shapes make them.
-spec fn protects_first(zones: [Zone], scene: Scene, count: Int) -> Bool {
-  zones.size == scene.canvas.area()
-    and count <= scene.protected.size
-    and every pixel, zone in zones {
-      last = if zone is :protected(number) { Int(number) } else { -1 }
-      zone is not :sealed
-        and last < count
-        and (last < 0 or meaning.covers(scene, scene.protected[last], pixel))
-        and every later in last + 1..count {
-          not meaning.covers(scene, scene.protected[later], pixel)
-        }
-    }
 }
 
 // Where shapes overlap, the later one has the pixel.
@@ -123,15 +150,34 @@ fn protected_zones(scene: Scene) -> List<Zone> {
 }
 
 fn barrier_map(scene: Scene) -> List<Bool> {
+  claim if succeeds { maps_barriers(result, scene) }
+
   var is_barrier = List.filled(scene.canvas.area(), false)
-  for mark in scene.barriers {
-    for pixel in pixels_of(mark, scene) { is_barrier[pixel] = true }
+  for number, mark in scene.barriers {
+    invariant every pixel, is_marked in is_barrier {
+      is_marked == scene.barriers[..number].any(earlier => meaning.covers(scene, earlier, pixel))
+    }
+
+    pixels = pixels_of(mark, scene)
+    spec earlier = is_barrier
+    for done, pixel in pixels {
+      invariant every other, is_marked in is_barrier {
+        is_marked == (earlier[other] or pixels[..done].has(Pixel(other)))
+      }
+
+      is_barrier[pixel] = true
+    }
   }
 
   is_barrier
 }
 
 fn start_pixels(scene: Scene, is_barrier: [Bool]) -> List<Pixel> {
+  proved require maps_barriers(is_barrier, scene)
+  claim if succeeds {
+    every pixel: Pixel { result.has(pixel) == meaning.is_start(scene, pixel) }
+  }
+
   scene.starts.flat_map(mark => {
     free = pixels_of(mark, scene).filter(pixel => not is_barrier[pixel])
     if free.is_empty() {
@@ -148,6 +194,8 @@ fn terrain_for(
   zones: [Zone],
   take is_barrier: List<Bool>,
 ) -> Terrain {
+  claim result.canvas == scene.canvas and result.is_barrier == is_barrier
+
   var resistance = scene.grain.resistance(scene.canvas)
   kindling.kindle(edit resistance, scene.canvas, starts, scene.grain.size)
   for pixel, zone in zones {

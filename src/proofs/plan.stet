@@ -1,0 +1,78 @@
+// Ties the lists that a plan is made from to the scene's own marks.
+part of plan
+
+// Whether the zones are what the first `count` protected shapes make them.
+spec fn protects_first(zones: [Zone], scene: Scene, count: Int) -> Bool {
+  zones.size == scene.canvas.area()
+    and count <= scene.protected.size
+    and every pixel, zone in zones {
+      last = if zone is :protected(number) { Int(number) } else { -1 }
+      zone is not :sealed
+        and last < count
+        and (last < 0 or meaning.covers(scene, scene.protected[last], pixel))
+        and every later in last + 1..count {
+          not meaning.covers(scene, scene.protected[later], pixel)
+        }
+    }
+}
+
+spec fn maps_barriers(is_barrier: [Bool], scene: Scene) -> Bool {
+  is_barrier.size == scene.canvas.area()
+    and every pixel, is_marked in is_barrier { is_marked == meaning.is_barrier(scene, pixel) }
+}
+
+// What `front.spread` claims, in the scene's terms.
+spec fn follows_barriers(arrivals: Arrivals, scene: Scene) -> Bool {
+  arrivals.turns.size == scene.canvas.area() and every pixel, turn in arrivals.turns {
+    if arrivals.is_sealed(pixel) {
+      not meaning.is_start(scene, pixel) and every from, _ in arrivals.turns {
+        arrivals.is_sealed(from) or not meaning.is_step(scene, from, pixel)
+      }
+    } else {
+      meaning.is_start(scene, pixel) or any from, earlier in arrivals.turns {
+        earlier < turn and meaning.is_step(scene, from, pixel)
+      }
+    }
+  }
+}
+
+proof fn finds_what_is_sealed(arrivals: Arrivals, scene: Scene) {
+  require follows_barriers(arrivals, scene)
+  claim every pixel, _ in arrivals.turns {
+    arrivals.is_sealed(pixel) == meaning.is_sealed_off(scene, pixel)
+  }
+
+  prove every steps: Size {
+    every pixel, _ in arrivals.turns {
+      not arrivals.is_sealed(pixel) or not meaning.is_within_steps(scene, pixel, steps)
+    }
+  } by {
+    keeps_up_with_steps(arrivals, scene, steps)
+  }
+
+  keeps_up_with_steps(arrivals, scene, arrivals.unsealed)
+}
+
+// No way leads to a sealed pixel, and the way to any other has at most a step for each turn.
+proof fn keeps_up_with_steps(arrivals: Arrivals, scene: Scene, steps: Size) {
+  require follows_barriers(arrivals, scene)
+  claim every pixel, turn in arrivals.turns {
+    if arrivals.is_sealed(pixel) {
+      not meaning.is_within_steps(scene, pixel, steps)
+    } else {
+      turn > steps or meaning.is_within_steps(scene, pixel, steps)
+    }
+  }
+
+  if steps > 0 { keeps_up_with_steps(arrivals, scene, steps - 1) }
+}
+
+proof fn ranks_by_steps(ranked: Ranking, zones: [Zone], arrivals: Arrivals, scene: Scene) {
+  require follows_barriers(arrivals, scene), ranked.order.size == zones.size
+  require ranking.is_in_arrival_order(ranked.order, arrivals.turns, zones)
+  require every pixel, zone in zones {
+    zone is :protected(_) or (zone is :sealed) == arrivals.is_sealed(pixel)
+  }
+
+  claim goes_by_steps(ranked.order, zones, scene)
+}
