@@ -25,12 +25,18 @@ pub spec fn unprotected_count(scene: Scene) -> Int {
 }
 
 // How many pixels an amount stands for. A percentage goes to the nearest pixel, and a half goes up.
-pub spec fn is_amount(scene: Scene, amount: Amount, count: Int) -> Bool {
+pub spec fn pixels_in(scene: Scene, amount: Amount) -> Int {
+  claim if amount is :percent(percent) {
+    -500_000 < 1_000_000 * result - scene.canvas.area() * percent.units <= 500_000
+  }
+
   match amount {
-    :percent(percent) =>
-      -500_000 < 1_000_000 * count - scene.canvas.area() * percent.units <= 500_000
-    :pixels(wanted) => count == wanted
-    :unprotected => count == unprotected_count(scene)
+    :percent(percent) => {
+      millionths = scene.canvas.area() * percent.units
+      millionths / 1_000_000 + if millionths % 1_000_000 >= 500_000 { 1 } else { 0 }
+    }
+    :pixels(count) => count
+    :unprotected => unprotected_count(scene)
   }
 }
 
@@ -59,4 +65,37 @@ pub spec fn is_within_steps(scene: Scene, pixel: Int, steps: Int) -> Bool {
 
 pub spec fn is_sealed_off(scene: Scene, pixel: Int) -> Bool {
   every steps: Size { not is_within_steps(scene, pixel, steps) }
+}
+
+pub spec fn sealed_count(scene: Scene) -> Int {
+  range_list(0, scene.canvas.area())
+    .count(pixel => is_sealed_off(scene, pixel) and not is_protected(scene, pixel))
+}
+
+// Whether every shape is on the picture, and no start is wholly under barriers.
+pub spec fn has_usable_marks(scene: Scene) -> Bool {
+  scene.barriers.all(mark => is_on_picture(scene, mark))
+    and scene.protected.all(mark => is_on_picture(scene, mark))
+    and every mark in scene.starts {
+      any pixel in 0..scene.canvas.area() {
+        covers(scene, mark, pixel) and not is_barrier(scene, pixel)
+      }
+    }
+}
+
+pub spec fn is_on_picture(scene: Scene, mark: Mark) -> Bool {
+  any pixel in 0..scene.canvas.area() { covers(scene, mark, pixel) }
+}
+
+// Whether each amount fits the dissolve, and no two share a frame or would bring pixels back.
+pub spec fn has_usable_amounts(scene: Scene) -> Bool {
+  scene.goals.all_distinct(goal => goal.frame) and every goal in scene.goals {
+    gone = pixels_in(scene, goal.amount)
+    goal.frame <= scene.frames
+      and gone <= scene.canvas.area()
+      and (goal.frame < scene.frames or gone == scene.canvas.area())
+      and every later in scene.goals {
+        later.frame <= goal.frame or gone <= pixels_in(scene, later.amount)
+      }
+  }
 }

@@ -65,8 +65,14 @@ pub fn Plan.new(scene: Scene) -> Plan {
   claim if succeeds { result.dissolve.schedule.frames() == scene.frames }
   claim if succeeds {
     every goal in scene.goals {
-      meaning.is_amount(scene, goal.amount, result.dissolve.schedule.gone[goal.frame])
+      result.dissolve.schedule.gone[goal.frame] == meaning.pixels_in(scene, goal.amount)
     }
+  }
+
+  // A scene is only refused for a mistake, or because its sealed areas don't fit its schedule.
+  claim if fails and meaning.has_usable_marks(scene) and meaning.has_usable_amounts(scene) {
+    last schedule_for returned timing
+      and meaning.sealed_count(scene) > timing.gone[timing.frames() - 1]
   }
 
   // Most of a scene's mistakes are found before the slow work starts.
@@ -77,6 +83,7 @@ pub fn Plan.new(scene: Scene) -> Plan {
   mark_sealed(edit zones, arrivals)
   proof finds_what_is_sealed(arrivals, scene)
 
+  prove zones.count(zone => zone is :sealed) == meaning.sealed_count(scene)
   deadline = timing.gone[scene.frames - 1]
   ranked = Ranking(arrivals.turns, zones, deadline) catch sealed {
     fail no_time_for(sealed.pixels, deadline)
@@ -88,6 +95,7 @@ pub fn Plan.new(scene: Scene) -> Plan {
 
 fn arrivals_for(scene: Scene, zones: [Zone]) -> Arrivals {
   claim if succeeds { follows_barriers(result, scene) }
+  claim succeeds or not meaning.has_usable_marks(scene)
 
   is_barrier = barrier_map(scene)
   starts = start_pixels(scene, is_barrier)
@@ -115,6 +123,8 @@ fn pixels_of(mark: Mark, scene: Scene) -> List<Pixel> {
     every pixel: Pixel { result.has(pixel) == meaning.covers(scene, mark, pixel) }
   }
 
+  claim succeeds == meaning.is_on_picture(scene, mark)
+
   pixels = mark.shape.pixels(scene.canvas)
   if pixels.is_empty() {
     fail Mistake { line: mark.line, message: "that shape is off the picture" }
@@ -126,6 +136,7 @@ fn pixels_of(mark: Mark, scene: Scene) -> List<Pixel> {
 // Where shapes overlap, the later one has the pixel.
 fn protected_zones(scene: Scene) -> List<Zone> {
   claim if succeeds { protects_as_told(result, scene) and not result.has(:sealed) }
+  claim succeeds or not meaning.has_usable_marks(scene)
 
   var zones = List.filled(scene.canvas.area(), Zone.open)
   for number, mark in scene.protected {
@@ -151,6 +162,7 @@ fn protected_zones(scene: Scene) -> List<Zone> {
 
 fn barrier_map(scene: Scene) -> List<Bool> {
   claim if succeeds { maps_barriers(result, scene) }
+  claim succeeds or not meaning.has_usable_marks(scene)
 
   var is_barrier = List.filled(scene.canvas.area(), false)
   for number, mark in scene.barriers {
@@ -177,6 +189,8 @@ fn start_pixels(scene: Scene, is_barrier: [Bool]) -> List<Pixel> {
   claim if succeeds {
     every pixel: Pixel { result.has(pixel) == meaning.is_start(scene, pixel) }
   }
+
+  claim succeeds or not meaning.has_usable_marks(scene)
 
   scene.starts.flat_map(mark => {
     free = pixels_of(mark, scene).filter(pixel => not is_barrier[pixel])
@@ -231,6 +245,10 @@ fn schedule_for(scene: Scene, unprotected: PixelCount) -> Schedule {
     every goal in scene.goals {
       result.gone[goal.frame] == pixel_count(goal.amount, scene.canvas.area(), unprotected)
     }
+  }
+
+  claim if unprotected == meaning.unprotected_count(scene) and meaning.has_usable_amounts(scene) {
+    succeeds
   }
 
   area = scene.canvas.area()
