@@ -1,0 +1,100 @@
+// The rules that the editor relies on, stated from her scene to the frames' masks.
+import ./masks
+import ./meaning
+import ./plan { Plan }
+import ./ranking { Zone, must_precede }
+import ./scene { Goal, Scene }
+import ./schedule { Frame }
+
+pub proof fn frames_meet_their_amounts(scene: Scene, goal: Goal) {
+  require scene.goals.has(goal)
+  claim if Plan(scene) returns planned {
+    planned.dissolve.mask(goal.frame).count(is_gone => is_gone)
+      == meaning.pixels_in(scene, goal.amount)
+  }
+}
+
+pub proof fn the_final_frame_is_empty(scene: Scene, pixel: Size) {
+  require pixel < scene.canvas.area()
+  claim if Plan(scene) returns planned { planned.dissolve.mask(scene.frames)[pixel] }
+}
+
+// Once a protected shape has lost a pixel, all that's left is in that shape or a later one.
+pub proof fn protected_shapes_go_last(
+  scene: Scene,
+  frame: Frame,
+  number: Size,
+  lost: Size,
+  left: Size,
+) {
+  require frame <= scene.frames, number < scene.protected.size, left < scene.canvas.area()
+  require meaning.covers(scene, scene.protected[number], lost)
+  claim if Plan(scene) returns planned {
+    mask = planned.dissolve.mask(frame)
+    if mask[lost] and not mask[left] {
+      any mark in scene.protected[number..] { meaning.covers(scene, mark, left) }
+    }
+  }
+
+  if Plan(scene) returns planned and must_precede(planned.zones[left], planned.zones[lost]) {
+    masks.protected_shapes_wait(planned.dissolve, planned.zones, frame, left, lost)
+  }
+}
+
+// A frame whose amount is `unprotected` shows the protected shapes whole, and nothing else.
+pub proof fn only_protected_shapes_linger(scene: Scene, goal: Goal, pixel: Size) {
+  require scene.goals.has(goal), goal.amount is :unprotected, pixel < scene.canvas.area()
+  claim if Plan(scene) returns planned {
+    planned.dissolve.mask(goal.frame)[pixel] != meaning.is_protected(scene, pixel)
+  }
+
+  if Plan(scene) returns planned and planned.dissolve.mask(goal.frame) returns mask {
+    zones = planned.zones
+    prove every other, zone in zones {
+      (not must_precede(zone, zones[pixel]) or not mask[pixel] or mask[other])
+        and (not must_precede(zones[pixel], zone) or not mask[other] or mask[pixel])
+    } by {
+      if must_precede(zone, zones[pixel]) {
+        masks.protected_shapes_wait(planned.dissolve, zones, goal.frame, other, pixel)
+      }
+
+      if must_precede(zones[pixel], zone) {
+        masks.protected_shapes_wait(planned.dissolve, zones, goal.frame, pixel, other)
+      }
+    }
+
+    prove zones.count(zone => zone is not :protected(_)) == meaning.unprotected_count(scene)
+    compares_counts(mask, zones, pixel)
+  }
+}
+
+// Of the gone pixels and the unprotected ones, a set that holds the other is no smaller than it,
+// and is larger if they differ at `at`.
+proof fn compares_counts(mask: [Bool], zones: [Zone], at: Size) {
+  require mask.size == zones.size
+
+  spec excess = mask.count(is_gone => is_gone) - zones.count(zone => zone is not :protected(_))
+  spec differs = at < mask.size and mask[at] == (zones[at] is :protected(_))
+  claim if every i, zone in zones { mask[i] or zone is :protected(_) } { excess >= Int(differs) }
+  claim if every i, zone in zones { not mask[i] or zone is not :protected(_) } {
+    -excess >= Int(differs)
+  }
+
+  if mask.size > 0 {
+    compares_counts(mask[..mask.size - 1], zones[..mask.size - 1], at)
+  }
+}
+
+pub proof fn sealed_areas_go_before_the_final_frame(scene: Scene, pixel: Size) {
+  require pixel < scene.canvas.area()
+  require meaning.is_sealed_off(scene, pixel), not meaning.is_protected(scene, pixel)
+  claim if Plan(scene) returns planned {
+    scene.frames > 1 and planned.dissolve.mask(scene.frames - 1)[pixel]
+  }
+
+  if Plan(scene) returns planned {
+    prove planned.zones[pixel] is :sealed
+    prove scene.frames > 1
+    masks.sealed_areas_go_in_time(planned.dissolve, planned.zones, scene.frames - 1, pixel)
+  }
+}
