@@ -15,6 +15,18 @@ data Options {
 
 Options is cli.Cli { scene as "SCENE", folder as "FOLDER" }
 
+// All that's ever saved is the plan of the scene that was read, so a refused scene changes no
+// files.
+claim never uses files except [files.read, output.save]
+
+claim before output.save(dissolve, canvas, _) {
+  last scene.parse returned described
+    and canvas == described.canvas
+    and last Plan.new(asked) returned planned
+    and asked == described
+    and dissolve == planned.dissolve
+}
+
 fn run(options: Options) {
   described = scene.parse(io.read_text(options.scene.path()))
   planned = Plan(described)

@@ -45,7 +45,8 @@ pub spec fn goes_by_steps(order: [Pixel], zones: [Zone], scene: Scene) -> Bool {
   }
 }
 
-pub fn Plan.new(scene: Scene) -> Plan {
+// It can't use the clock or the system's random numbers, so the scene alone decides the plan.
+pub fn Plan.new(scene: Scene) -> Plan uses nothing {
   claim if succeeds {
     protects_as_told(result.zones, scene) and seals_as_told(result.zones, scene)
   }
