@@ -9,3 +9,13 @@ test "a seed repeats its grain, and another seed changes it" {
   expect grain.resistance(canvas) == grain.resistance(canvas)
   expect grain.resistance(canvas) != Grain { ..grain, seed: 2 }.resistance(canvas)
 }
+
+test "frost has ferns, which the seed moves" {
+  // Only a fern's stem or branch is this quick.
+  ferns = [1, 2].map(seed => {
+    Grain { material: :frost, size: 16, seed: u64(seed) }.resistance(canvas)
+      .map(time => time < 0.03)
+  })
+
+  expect ferns[0].has(true) and ferns[0] != ferns[1]
+}

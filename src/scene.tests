@@ -31,6 +31,11 @@ test "a scene needs only a size, frames and a start" {
   }
 }
 
+test "a grain's default size is an eighth of the longer side, rounded up" {
+  size = each("81 40", "40 81")
+  expect parse("size {size}\nframes 1\nstart point 0 0\ngrain smoke").grain.size == 11
+}
+
 test "comments, blank lines and Windows files are read" {
   scene = parse("\u{feff}# A dream\r\n\r\n\tgrain paper 7  # fine\r\nseed 9\r\n{minimal}")
   expect scene.grain == Grain { material: :paper, size: 7, seed: 9 }

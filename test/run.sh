@@ -13,6 +13,14 @@ test "$(tr -cd '\000' < masks/frame_00002.ppm | wc -c)" -eq 375
 "$PROGRAM" scene again > /dev/null
 diff -r masks again
 
+# The grain is worked out on all cores, and the masks mustn't depend on how many there are.
+for grain in frost smoke paper; do
+  printf 'size 640 360\nframes 2\nstart point 9 9\ngrain %s\n' "$grain" > scene
+  STET_CORES=1 "$PROGRAM" scene one > /dev/null
+  STET_CORES=3 "$PROGRAM" scene three > /dev/null
+  diff -r one three
+done
+
 code=0
 "$PROGRAM" missing masks 2> err || code=$?
 test "$code" -eq 2
