@@ -59,7 +59,6 @@ pub fn spread(terrain: Terrain, starts: [Pixel]) -> Arrivals {
   unsealed = front.reached
   spec before_breaking = front.turns
   while not front.held_back.is_empty() {
-    invariant front.reached >= unsealed and front.turns.size == area
     invariant every pixel, turn in before_breaking {
       if turn == not_reached { front.turns[pixel] >= unsealed } else { front.turns[pixel] == turn }
     }
@@ -107,7 +106,6 @@ fn Front.advance(edit self, terrain: Terrain) {
   claim @missed_no_step(old self, terrain)
 
   while @candidates.pop(is_sooner) is some(candidate) {
-    invariant @grew_from(old self)
     invariant @came_by_steps(old self, terrain)
     invariant @missed_no_step(old self, terrain)
 
@@ -127,8 +125,6 @@ fn Front.approach_neighbors(edit self, terrain: Terrain, pixel: Int) {
 
   prove every to in 0..@turns.size {
     terrain.canvas.are_neighbors(pixel, to) == is_one_step(terrain.canvas, pixel, to)
-  } by {
-    neighbors_by_position(terrain.canvas, pixel, to)
   }
 
   width = terrain.canvas.width

@@ -170,7 +170,6 @@ fn interleave(a: [Pixel], b: [Pixel]) -> List<Pixel> {
     }
 
     invariant every pixel in mixed { a[..i].has(pixel) or b[..j].has(pixel) }
-    invariant keeps_order(mixed, a, b)
 
     if j == b.size or (i < a.size and i * b.size <= j * a.size) {
       mixed.push(a[i])

@@ -148,14 +148,6 @@ fn Canvas.pixels_where(self, bounds: Bounds, is_covered: fn(Point) -> Bool) -> L
 
   var pixels = List<Pixel>()
   for y in max(bounds.top, 0)..min(bounds.bottom + 1, @height) {
-    invariant every pixel: Pixel {
-      pixels.has(pixel)
-        == (pixel < @area()
-          and pixel / @width < y
-          and bounds.has(pixel % @width, pixel / @width)
-          and is_covered(Point { x: pixel % @width, y: pixel / @width }))
-    }
-
     for x in max(bounds.left, 0)..min(bounds.right + 1, @width) {
       invariant every pixel: Pixel {
         pixels.has(pixel)

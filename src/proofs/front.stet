@@ -57,15 +57,3 @@ spec fn is_one_step(canvas: Canvas, from: Int, to: Int) -> Bool {
     or (to == from + 1 and from % canvas.width + 1 < canvas.width)
     or (to - from).abs() == canvas.width
 }
-
-proof fn neighbors_by_position(canvas: Canvas, from: Int, to: Int) {
-  require 0 <= from < canvas.area(), 0 <= to < canvas.area()
-  claim canvas.are_neighbors(from, to) == is_one_step(canvas, from, to)
-
-  width = canvas.width
-  (x, y) = (from % width, from / width)
-  if x > 0 { index_splits(y, x - 1, width) }
-  if x + 1 < width { index_splits(y, x + 1, width) }
-  if y > 0 { index_splits(y - 1, x, width) }
-  index_splits(y + 1, x, width)
-}

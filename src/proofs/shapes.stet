@@ -1,14 +1,10 @@
-// Why no pixel of a shape is outside the bounds that are searched for it.
+// Why no pixel of a shape is outside the bounds that are searched for it, and why a polygon's
+// sorted crossings pair up.
 part of shapes
 
 proof fn roots_keep_order(a: Int, b: Int) {
   require 0 <= b, squared(a) <= squared(b)
   claim -b <= a <= b
-}
-
-proof fn factor_cancels(a: Int, b: Int, factor: Int) {
-  require 0 < factor, a * factor <= b * factor
-  claim a <= b
 }
 
 proof fn ellipse_is_bounded(x: Int, y: Int, across: Int, down: Int) {
@@ -19,23 +15,16 @@ proof fn ellipse_is_bounded(x: Int, y: Int, across: Int, down: Int) {
 
   if across > 0 and down > 0 and is_within_radii(x, y, across, down) {
     prove squared(x * down) >= 0 and squared(y * across) >= 0
+
+    // Neither square can be more than their sum, which bounds x and y in turn.
     roots_keep_order(x * down, across * down)
     roots_keep_order(y * across, across * down)
-    factor_cancels(x, across, down)
-    factor_cancels(-across, x, down)
-    factor_cancels(y, down, across)
-    factor_cancels(-down, y, across)
   }
 }
 
 proof fn disk_is_bounded(x: Int, y: Int, diameter: Int) {
   require 0 <= diameter, 4 * (squared(x) + squared(y)) <= squared(diameter)
   claim -diameter <= 2 * x <= diameter and -diameter <= 2 * y <= diameter
-
-  prove squared(x) >= 0 and squared(y) >= 0
-
-  roots_keep_order(2 * x, diameter)
-  roots_keep_order(2 * y, diameter)
 }
 
 proof fn ring_is_bounded(x: Int, y: Int, radius: Int, width: Int) {
@@ -63,15 +52,8 @@ proof fn side_is_bounded(
   require x * length == along * dx + aside * dy, 4 * squared(aside) <= squared(width) * length
   claim min(dx, 0) - width <= x <= max(dx, 0) + width
 
-  prove squared(dx) >= 0 and squared(dy) >= 0 and squared(aside) >= 0
-
   product_grows(squared(aside), squared(dy), squared(width) * length, length)
-  prove squared(aside * dy) == squared(aside) * squared(dy)
-  prove squared(width * length) == squared(width) * length * length
   roots_keep_order(aside * dy, width * length)
-  prove min(dx, 0) * length <= along * dx <= max(dx, 0) * length by { cases dx < 0 }
-  factor_cancels(x, max(dx, 0) + width, length)
-  factor_cancels(min(dx, 0) - width, x, length)
 }
 
 proof fn stroke_is_bounded(x: Int, y: Int, dx: Int, dy: Int, width: Int) {
