@@ -30,8 +30,12 @@
 - A sealed area that's under a quarter of the open picture's size overlaps the end of it, so that it
   doesn't vanish at once.
 - An area behind two separate barriers goes after the area between them.
-- A protected shape slows the front, and doesn't seal anything off.
+- A sealed area is eaten from its barrier inward.
+- A protected shape slows the front, so that it tends to go from its rim inward. It doesn't seal
+  anything off.
+- The ground within about a third of a grain of a start is quicker, even behind a barrier.
 - A shape that's wholly off the picture is refused, and so is a start that's wholly under a barrier.
+  If only part of a start is under one, that part starts nothing.
 - A line or a ring covers the pixels within half its width, and a polygon includes its outline and
   is filled by the even-odd rule.
 - Coordinates and lengths are at most a million in size.

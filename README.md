@@ -43,24 +43,47 @@ On four cores, 96 frames of 1920 by 1080 take about 3 seconds, and 48 of 3840 by
 
 ## What's proved, and what's tested
 
+The proofs begin with the scene as it was read, and end with the masks in memory. They cover every
+run that finishes. The main ones are in src/rules.stet, src/masks.stet and `Plan.new`, and
+src/meaning.stet defines their terms.
+
 Proved, for any scene that's accepted:
 
 - Each frame's mask has lost exactly the schedule's number of pixels, and the final one has lost
-  them all. The schedule meets every `at` that's a count or a percentage, to the nearest pixel.
+  them all. The schedule meets every `at`, with a percentage rounded to the nearest pixel.
 - A pixel that's gone never returns.
-- No pixel that's marked as protected goes while an unprotected one, or one of an earlier shape,
-  remains.
-- Every pixel that's marked as sealed off is gone in the frame before the final one.
+- Once a protected shape has lost a pixel, all that's left is in that shape or a later one. A frame
+  that's `at` the amount `unprotected` shows the protected shapes whole, and nothing else.
+- A pixel is treated as sealed off just if every way to it from a start has to come out of a
+  barrier. Unless it's protected, it's gone in the frame before the final one.
+- The front doesn't jump or leak. Each pixel that's neither sealed off nor protected is a start, or
+  is next to one that goes sooner or is protected, and that step isn't out of a barrier.
 - The master, cut at a frame's gray, is that frame's mask.
+
+Also proved:
+
+- A shape takes just the pixels of the picture that its formula covers.
+- The open picture, the sealed areas and each protected shape are each ranked in the order that the
+  front reached their pixels.
+- A scene that has been read is only refused for a shape that's off the picture, a start that's
+  under a barrier, amounts that can't be met, or more sealed pixels than go before the final frame.
+- Saving doesn't begin until the scene is accepted, and nothing else changes a file.
+- Making the plan uses no clock, system randomness or other outside input.
 
 Only tested:
 
-- Marking those pixels: which ones a shape covers, and which ones the barriers seal off (against a
-  plain flood fill). So is the amount `unprotected`.
-- That the front is round, slows with the resistance and doesn't leak through barriers.
-- Reading the scene, the even pace between amounts, the printed report, and that the same scene
-  gives the same masks.
+- That the shapes' formulas are right (against plain geometry), and that a thin line or ring has no
+  gaps.
+- When the front gets to each pixel (against a slow model): that it's round, slows with the
+  resistance, doesn't hurry along the far side of a wall, and breaks barriers in turn.
+- That the grain, its size and the seed shape the masks, that the ground is quicker near a start,
+  and that barriers and protected shapes slow the front.
+- How a sealed area's pixels are spread among the open ones.
+- Reading the scene, the even pace between amounts, that mistakes are refused and with what message,
+  and the printed report.
+- That the same scene gives the same files, on one core or several.
 - The saved files, which a script checks against the rules above at 1920 by 1080, and saving through
   crashes, disk failures and two runs at once.
 
-That the front reaches every pixel is checked on every run. How the grains look was judged by eye.
+That the front reaches every pixel, in a finite time, is checked on every run. How the grains look
+was judged by eye.

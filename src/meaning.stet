@@ -1,5 +1,5 @@
-// What a scene asks of each pixel, in terms that only claims use. None of it shares code with the
-// plan that it judges.
+// What a scene asks of each pixel, in terms that only claims use. Keep it apart from the code
+// in plan.stet that it judges, so that one slip can't change both.
 import ./scene { Amount, Mark, Scene }
 
 pub spec fn covers(scene: Scene, mark: Mark, pixel: Int) -> Bool {
