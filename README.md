@@ -54,8 +54,8 @@ Proved, for any scene that's accepted:
 - A pixel that's gone never returns.
 - Once a protected shape has lost a pixel, all that's left is in that shape or a later one. A frame
   that's `at` the amount `unprotected` shows the protected shapes whole, and nothing else.
-- A pixel is treated as sealed off just if every way to it from a start has to come out of a
-  barrier. Unless it's protected, it's gone in the frame before the final one.
+- An unprotected pixel is treated as sealed off just if every way to it from a start has to come out
+  of a barrier. Each such pixel is gone in the frame before the final one.
 - The front doesn't jump or leak. Each pixel that's neither sealed off nor protected is a start, or
   is next to one that goes sooner or is protected, and that step isn't out of a barrier.
 - The master, cut at a frame's gray, is that frame's mask.
