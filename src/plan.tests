@@ -87,6 +87,11 @@ test "a sealed area is eaten from its barrier inward" {
   expect plan.dissolve.ranking.order == [9, 8, 7, 6, 5, 4, 3, 2, 1, 0]
 }
 
+test "a small sealed area stays whole until the front gets to it" {
+  far_pocket = "size 40 1\nframes 3\nstart point 0 0\nbarrier point 37 0\nat 1 36px\nat 2 100%"
+  expect shown(Plan(scene.parse(far_pocket)), 1) == ".".repeat(36) + "####"
+}
+
 // The order in which the pixels of a 41 by 41 picture go.
 fn order_in_square(lines: Str) -> List<Pixel> {
   Plan(scene.parse("size 41 41\nframes 10\n{lines}")).dissolve.ranking.order
