@@ -45,6 +45,24 @@ pub spec fn goes_by_steps(order: [Pixel], zones: [Zone], scene: Scene) -> Bool {
   }
 }
 
+// Whether each sealed pixel is next to one that goes sooner or is protected, unless no open pixel
+// goes between it and the deadline, so that it can't wait any longer.
+pub spec fn waits_for_the_front(
+  order: [Pixel],
+  zones: [Zone],
+  scene: Scene,
+  deadline: Int,
+) -> Bool {
+  order.size == zones.size and every rank, pixel in order {
+    zones.get(pixel) != :sealed
+      or every later in rank..min(deadline, order.size) { zones.get(order[later]) != :open }
+      or any from, zone in zones {
+        scene.canvas.are_neighbors(from, pixel)
+          and (zone is :protected(_) or order[..rank].has(Pixel.wrap(from)))
+      }
+  }
+}
+
 // It can't use the clock or the system's random numbers, so the scene alone decides the plan.
 pub fn Plan.new(scene: Scene) -> Plan uses nothing {
   claim if succeeds {
@@ -53,6 +71,15 @@ pub fn Plan.new(scene: Scene) -> Plan uses nothing {
 
   claim if succeeds {
     goes_by_steps(result.dissolve.ranking.order, result.zones, scene)
+  }
+
+  claim if succeeds {
+    waits_for_the_front(
+      result.dissolve.ranking.order,
+      result.zones,
+      scene,
+      result.dissolve.schedule.gone[scene.frames - 1],
+    )
   }
 
   claim if succeeds { result.dissolve.ranking.spares(result.zones) }

@@ -176,3 +176,50 @@ test "any scene keeps the rules, from its text to its masks" (
     }
   }
 }
+
+// Marks a pixel of a picture that's 24 wide, and the protected ones that the front can get under
+// from there.
+fn pass_over(edit is_passed: [Bool], zones: [Zone], pixel: Int) {
+  is_passed[pixel] = true
+  for other, zone in zones {
+    if zone is :protected(_) and not is_passed[other] and are_adjacent(pixel, other) {
+      pass_over(edit is_passed, zones, other)
+    }
+  }
+}
+
+fn are_adjacent(a: Int, b: Int) -> Bool { (a % 24 - b % 24).abs() + (a / 24 - b / 24).abs() == 1 }
+
+data Pocket { x: Small, y: Small, radius: Quarter }
+type Quarter = Int where 0 <= it <= 3
+
+fn Pocket.text(self) -> Text { "barrier ring {9 + 2 * @x} {@y} {@radius + 1} 1" }
+
+test "no hole opens away from the front, unless a sealed area has run out of time" (
+  material: grain.Material,
+  seed: u32,
+  pockets: [Pocket; 2],
+  patch: Patch,
+) {
+  deadline = each(150, 180, 192)
+  plan = Plan(scene.parse("""
+    size 24 8
+    frames 2
+    grain {material.name} 6
+    seed {seed}
+    start point 0 0
+    {pockets.map(pocket => pocket.text()).join("\n")}
+    protect rectangle {9 + 2 * patch.x} {patch.y} {patch.width + 1} {patch.height + 1}
+    at 1 {deadline}px
+    """))
+
+  order = plan.dissolve.ranking.order
+  var is_passed = List.filled(order.size, false)
+  for rank, pixel in order {
+    is_at_front = pixel == 0 or order.any(other => is_passed[other] and are_adjacent(pixel, other))
+    is_out_of_time = plan.zones[pixel] is :sealed
+      and order[rank..deadline].all(later => plan.zones[later] is :sealed)
+    expect is_at_front or is_out_of_time
+    pass_over(edit is_passed, plan.zones, pixel)
+  }
+}
