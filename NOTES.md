@@ -14,7 +14,8 @@
 2. A pixel that's gone never comes back.
 3. My protected shapes go only after everything else, in the order that I gave.
 4. An area that my barriers seal off is gone before the final frame.
-5. The front goes around my barriers, and doesn't leak through them while they hold.
+5. The front goes around my barriers, and doesn't leak through them while they hold. No hole opens
+   behind one before the front gets there, unless rule 4 leaves no time to wait.
 6. The gray master and the frames show the same dissolve.
 7. The same scene always gives the same masks.
 
@@ -28,7 +29,7 @@
 - A sealed area goes after the open picture if the schedule has time for that. If not, it goes as
   late as it can, and a little of the open picture is left for the final frame.
 - A sealed area that's under a quarter of the open picture's size overlaps the end of it, so that it
-  doesn't vanish at once.
+  doesn't vanish at once. It still waits for the front to eat through its barrier.
 - An area behind two separate barriers goes after the area between them.
 - A sealed area is eaten from its barrier inward.
 - A protected shape slows the front, so that it tends to go from its rim inward. It doesn't seal

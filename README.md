@@ -56,8 +56,10 @@ Proved, for any scene that's accepted:
   that's `at` the amount `unprotected` shows the protected shapes whole, and nothing else.
 - An unprotected pixel is treated as sealed off just if every way to it from a start has to come out
   of a barrier. Each such pixel is gone in the frame before the final one.
-- The front doesn't jump or leak. Each pixel that's neither sealed off nor protected is a start, or
-  is next to one that goes sooner or is protected, and that step isn't out of a barrier.
+- Each pixel that's neither sealed off nor protected is a start, or is next to one that goes sooner
+  or is protected, and that step isn't out of a barrier.
+- Each sealed pixel is next to one that goes sooner or is protected, unless it can't wait: only
+  sealed pixels go from then until the final frame.
 - The master, cut at a frame's gray, is that frame's mask.
 
 Also proved:
@@ -78,7 +80,8 @@ Only tested:
   resistance, doesn't hurry along the far side of a wall, and breaks barriers in turn.
 - That the grain, its size and the seed shape the masks, that the ground is quicker near a start,
   and that barriers and protected shapes slow the front.
-- How a sealed area's pixels are spread among the open ones.
+- How a sealed area's pixels are spread among the open ones, and that the front only comes out from
+  under a protected shape once it has got there.
 - Reading the scene, the even pace between amounts, that mistakes are refused and with what message,
   and the printed report.
 - That the same scene gives the same files, on one core or several.

@@ -17,6 +17,41 @@ pub data Arrivals { turns: List<u32>, unsealed: Size }
 
 pub fn Arrivals.is_sealed(self, pixel: Int) -> Bool { @turns[pixel] >= @unsealed }
 
+// Says for each sealed pixel in which turn the front ate the barrier pixel that let it in. For any
+// other pixel, that's its own turn.
+pub fn Arrivals.entries(self, canvas: Canvas) -> List<u32> {
+  require @turns.size == canvas.area()
+  claim @is_entered_by(result, canvas)
+
+  sealed = List.filled_by(@turns.size, pixel => Pixel(pixel)).filter(pixel => @is_sealed(pixel))
+  var entries = @turns
+  for pixel in sealed.sorted_by(pixel => @turns[pixel]) {
+    invariant @is_entered_by(entries, canvas)
+
+    for from in neighbors(canvas, pixel) {
+      invariant @is_entered_by(entries, canvas)
+
+      if @turns[from] < @turns[pixel] { entries[pixel] = min(entries[pixel], entries[from]) }
+    }
+  }
+
+  entries
+}
+
+// The pixel itself stands in for any that would be off the picture.
+fn neighbors(canvas: Canvas, pixel: Int) -> [Int; 4] {
+  require 0 <= pixel < canvas.area()
+  claim every other in result { other == pixel or canvas.are_neighbors(other, pixel) }
+
+  (x, width) = (pixel % canvas.width, canvas.width)
+  [
+    if x > 0 { pixel - 1 } else { pixel },
+    if x + 1 < width { pixel + 1 } else { pixel },
+    if pixel >= width { pixel - width } else { pixel },
+    if pixel + width < canvas.area() { pixel + width } else { pixel },
+  ]
+}
+
 // Whether the front may go straight from one pixel to another while the barriers hold.
 pub spec fn Terrain.allows(self, from: Int, to: Int) -> Bool {
   @canvas.are_neighbors(from, to) and (@is_barrier[to] or not @is_barrier[from])

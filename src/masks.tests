@@ -4,7 +4,7 @@ import ./schedule { Keyframe }
 fn wipe(pixels: Size, frames: Frame, keys: [Keyframe]) -> Dissolve {
   arrivals = List.filled_by(pixels, pixel => u32(pixels - pixel))
   Dissolve {
-    ranking: Ranking(arrivals, List.filled(pixels, ranking.Zone.open), 0),
+    ranking: Ranking(arrivals, arrivals, List.filled(pixels, ranking.Zone.open), 0),
     schedule: Schedule(frames, pixels, keys),
   }
 }

@@ -113,11 +113,13 @@ pub fn Plan.new(scene: Scene) -> Plan uses nothing {
 
   prove zones.count(zone => zone is :sealed) == meaning.sealed_count(scene)
   deadline = timing.gone[scene.frames - 1]
-  ranked = Ranking(arrivals.turns, zones, deadline) catch sealed {
+  entries = arrivals.entries(scene.canvas)
+  ranked = Ranking(arrivals.turns, entries, zones, deadline) catch sealed {
     fail no_time_for(sealed.pixels, deadline)
   }
 
   proof ranks_by_steps(ranked, zones, arrivals, scene)
+  proof ranks_after_entries(ranked, zones, arrivals, entries, scene, deadline)
   Plan { dissolve: Dissolve { ranking: ranked, schedule: timing }, zones }
 }
 

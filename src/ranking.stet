@@ -47,23 +47,51 @@ pub spec fn is_in_arrival_order(pixels: [Pixel], arrivals: [u32], zones: [Zone])
     }
 }
 
+// Whether a sealed pixel is only ever listed ahead of open ones that the front reached after its
+// entry.
+pub spec fn waits_for_entries(
+  pixels: [Pixel],
+  arrivals: [u32],
+  entries: [u32],
+  zones: [Zone],
+) -> Bool {
+  arrivals.size == zones.size
+    and entries.size == zones.size
+    and pixels.all(pixel => pixel < zones.size)
+    and every later in 0..pixels.size {
+      every earlier in 0..later {
+        if zones[pixels[earlier]] is :sealed and zones[pixels[later]] is :open {
+          entries[pixels[earlier]] < arrivals[pixels[later]]
+        }
+      }
+    }
+}
+
 pub data TooMuchSealed { pixels: Size }
 
-// Ranks the pixels of each zone by when the front arrived. Both lists have an item for each pixel.
-// The sealed ones have to be among the first `deadline`.
-pub fn Ranking.new(arrivals: [u32], zones: [Zone], deadline: Size) -> Ranking {
-  require arrivals.size == zones.size, zones.size < 1 << 32
+// Ranks the pixels of each zone by when the front arrived. The lists have an item for each pixel.
+// The sealed ones have to be among the first `deadline`. As far as that allows, each waits for the
+// open pixels that arrive by its entry, which is when the front ate into its barrier.
+pub fn Ranking.new(arrivals: [u32], entries: [u32], zones: [Zone], deadline: Size) -> Ranking {
+  require arrivals.size == zones.size, entries.size == zones.size, zones.size < 1 << 32
   claim fails == (zones.count(zone => zone is :sealed) > deadline)
   claim if succeeds {
     result.spares(zones) and result.unseals_within(zones, deadline)
   }
 
   claim if succeeds { is_in_arrival_order(result.order, arrivals, zones) }
+  claim if succeeds {
+    waits_for_entries(result.order[..min(deadline, zones.size)], arrivals, entries, zones)
+  }
 
   var groups = group(zones)
   if groups.sealed.size > deadline { fail TooMuchSealed { pixels: groups.sealed.size } }
   groups.sort(arrivals, zones)
-  order = merge(groups.open, groups.sealed, deadline) + groups.protected
+  unprotected = merge(groups.open, groups.sealed, deadline, (sealed, open) => {
+    entries[sealed] < arrivals[open]
+  })
+
+  order = unprotected + groups.protected
   proof lists_each_pixel_once(order, zones.size)
   Ranking { order }
 }
@@ -131,18 +159,25 @@ fn shape_number(zone: Zone) -> Int {
 
 // The sealed pixels go after the open ones, or as late as the deadline lets them. Some open pixels
 // go beside them, so that a small pocket doesn't vanish in one frame, and so that a front that has
-// to finish after the deadline doesn't stand still.
-fn merge(open: [Pixel], sealed: [Pixel], deadline: Size) -> List<Pixel> {
+// to finish after the deadline doesn't stand still. But a sealed pixel only goes ahead of an open
+// one that it may not pass if the deadline leaves no room for both.
+fn merge(
+  open: [Pixel],
+  sealed: [Pixel],
+  deadline: Size,
+  may_pass: pure fn(Pixel, Pixel) -> Bool,
+) -> List<Pixel> {
   require sealed.size <= deadline
   claim is_permutation(result, open + sealed)
   claim every rank, pixel in result { rank < deadline or open.has(pixel) }
   claim keeps_order(result, open, sealed)
+  claim passes_by_leave(result[..min(deadline, result.size)], open, sealed, may_pass)
 
   early = min(deadline - sealed.size, open.size)
   for_pocket = early / 4 - sealed.size
   for_front = if early < open.size { early / 24 } else { 0 }
   alone = early - max(for_pocket, for_front)
-  open[..alone] + interleave(open[alone..early], sealed) + open[early..]
+  open[..alone] + interleave(open[alone..early], sealed, may_pass) + open[early..]
 }
 
 // Whether any two pixels of `mixed` come one from each list, or are in the order of their own.
@@ -157,10 +192,28 @@ spec fn keeps_order(mixed: [Pixel], a: [Pixel], b: [Pixel]) -> Bool {
   }
 }
 
-// Keeps each list's order, and spreads both evenly over the result.
-fn interleave(a: [Pixel], b: [Pixel]) -> List<Pixel> {
+// Whether a pixel of `b` only comes before one of `a` if it may pass that one or an earlier one.
+spec fn passes_by_leave(
+  mixed: [Pixel],
+  a: [Pixel],
+  b: [Pixel],
+  may_pass: pure fn(Pixel, Pixel) -> Bool,
+) -> Bool {
+  every later in 0..mixed.size {
+    every earlier in 0..later {
+      a.has(mixed[earlier]) or b.has(mixed[later]) or any k, passed in a {
+        may_pass(mixed[earlier], passed) and a[k..].has(mixed[later])
+      }
+    }
+  }
+}
+
+// Keeps each list's order, and spreads both evenly over the result, except that a pixel of `b`
+// waits until it may pass the next of `a`.
+fn interleave(a: [Pixel], b: [Pixel], may_pass: pure fn(Pixel, Pixel) -> Bool) -> List<Pixel> {
   claim is_permutation(result, a + b)
   claim keeps_order(result, a, b)
+  claim passes_by_leave(result, a, b, may_pass)
 
   var mixed = List<Pixel>(), i = 0, j = 0
   while i < a.size or j < b.size {
@@ -170,8 +223,12 @@ fn interleave(a: [Pixel], b: [Pixel]) -> List<Pixel> {
     }
 
     invariant every pixel in mixed { a[..i].has(pixel) or b[..j].has(pixel) }
+    invariant passes_by_leave(mixed, a, b, may_pass)
+    invariant i == a.size or every pixel in b[..j] {
+      any k in 0..i + 1 { may_pass(pixel, a[k]) }
+    }
 
-    if j == b.size or (i < a.size and i * b.size <= j * a.size) {
+    if j == b.size or (i < a.size and (i * b.size <= j * a.size or not may_pass(b[j], a[i]))) {
       mixed.push(a[i])
       i += 1
     } else {

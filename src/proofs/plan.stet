@@ -76,3 +76,26 @@ proof fn ranks_by_steps(ranked: Ranking, zones: [Zone], arrivals: Arrivals, scen
 
   claim goes_by_steps(ranked.order, zones, scene)
 }
+
+proof fn ranks_after_entries(
+  ranked: Ranking,
+  zones: [Zone],
+  arrivals: Arrivals,
+  entries: [u32],
+  scene: Scene,
+  deadline: Size,
+) {
+  require arrivals.is_entered_by(entries, scene.canvas), ranked.order.size == zones.size
+  require ranking.is_in_arrival_order(ranked.order, arrivals.turns, zones)
+  require ranking.waits_for_entries(
+    ranked.order[..min(deadline, zones.size)],
+    arrivals.turns,
+    entries,
+    zones,
+  )
+  require every pixel, zone in zones {
+    zone is :protected(_) or (zone is :sealed) == arrivals.is_sealed(pixel)
+  }
+
+  claim waits_for_the_front(ranked.order, zones, scene, deadline)
+}
