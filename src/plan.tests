@@ -82,6 +82,11 @@ test "the part of a start that's under a barrier starts nothing" {
     == strip("barrier rectangle 5 0 4 1\nstart point 9 0").dissolve.master()
 }
 
+test "starts that overlap take no more room than the picture" {
+  described = scene.parse("size 10 1\nframes 1\n" + "start rectangle 0 0 10 1\n".repeat(50))
+  expect start_pixels(described, barrier_map(described)).size == 10
+}
+
 test "a sealed area is eaten from its barrier inward" {
   plan = Plan(scene.parse("size 10 1\nframes 10\nstart point 9 0\nbarrier point 5 0\nat 9 100%"))
   expect plan.dissolve.ranking.order == [9, 8, 7, 6, 5, 4, 3, 2, 1, 0]

@@ -48,6 +48,11 @@ test "the largest shapes don't overflow" {
   expect drawn(:polygon([at(-far, -far), at(far, -far), at(0, far)])).count("#") == 35
 }
 
+test "a wide line of many points takes no more room than the picture" {
+  brush_stroke = Shape.line(List.filled_by(50, i => at(i % 7, 2)), 20)
+  expect brush_stroke.pixels(Canvas { width: 7, height: 5 }).size == 35
+}
+
 // The claims share their formulas with the code, so these tests work them out another way.
 
 const canvas = Canvas { width: 12, height: 10 }
