@@ -216,6 +216,7 @@ fn barrier_map(scene: Scene) -> List<Bool> {
 
 fn start_pixels(scene: Scene, is_barrier: [Bool]) -> List<Pixel> {
   proved require maps_barriers(is_barrier, scene)
+  claim if succeeds { result.all_distinct(pixel => pixel) }
   claim if succeeds {
     every pixel: Pixel { result.has(pixel) == meaning.is_start(scene, pixel) }
   }

@@ -89,8 +89,9 @@ spec fn crosses_left_of(x: Int, y: Int, a: Point, b: Point) -> Bool {
   (a.y <= y < b.y and side < 0) or (b.y <= y < a.y and side > 0)
 }
 
-// Lists the shape's pixels that are on the canvas. Some may be listed twice.
+// Lists the shape's pixels that are on the canvas.
 pub fn Shape.pixels(self, canvas: Canvas) -> List<Pixel> {
+  claim result.all_distinct(pixel => pixel)
   claim every pixel: Pixel {
     result.has(pixel)
       == (pixel < canvas.area() and @covers(pixel % canvas.width, pixel / canvas.width))
@@ -197,6 +198,7 @@ fn is_on_segment(point: Point, a: Point, b: Point, width: Length) -> Bool {
 }
 
 fn stroke(canvas: Canvas, points: [Point], width: Length) -> List<Pixel> {
+  claim result.all_distinct(pixel => pixel)
   claim every pixel: Pixel {
     result.has(pixel)
       == (pixel < canvas.area()
