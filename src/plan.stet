@@ -6,6 +6,7 @@ import ./kindling
 import ./masks { Dissolve }
 import ./meaning
 import ./ranking { Pixel, Ranking, Zone }
+import ./region { Region }
 import ./scene { Amount, Goal, Mark, Mistake, Scene }
 import ./schedule { Keyframe, PixelCount, Schedule }
 
@@ -223,14 +224,17 @@ fn start_pixels(scene: Scene, is_barrier: [Bool]) -> List<Pixel> {
 
   claim succeeds or not meaning.has_usable_marks(scene)
 
-  scene.starts.flat_map(mark => {
+  var starts = Region(scene.canvas.area())
+  for mark in scene.starts {
     free = pixels_of(mark, scene).filter(pixel => not is_barrier[pixel])
     if free.is_empty() {
       fail Mistake { line: mark.line, message: "that start is under a barrier" }
     }
 
-    free
-  })
+    starts.add(free)
+  }
+
+  starts.pixels
 }
 
 fn terrain_for(

@@ -2,6 +2,7 @@
 part proofs/shapes
 
 import ./ranking { Pixel }
+import ./region { Region }
 
 // These limits keep a pixel's position within 32 bits, and the geometry within 128.
 pub const max_side = 65_535
@@ -120,7 +121,10 @@ pub fn Shape.pixels(self, canvas: Canvas) -> List<Pixel> {
     // With its outline, even a sliver has no gaps for the front to slip through.
     :polygon(corners) => {
       closed = corners + corners.first_items(1)
-      fill(canvas, closed) + stroke(canvas, closed, 1)
+      var covered = Region(canvas.area())
+      covered.add(fill(canvas, closed))
+      covered.add(stroke(canvas, closed, 1))
+      covered.pixels
     }
   }
 }
@@ -140,6 +144,7 @@ fn Bounds.around(a: Point, b: Point, margin: Int) -> Bounds {
 }
 
 fn Canvas.pixels_where(self, bounds: Bounds, is_covered: fn(Point) -> Bool) -> List<Pixel> {
+  claim result.all_distinct(pixel => pixel)
   claim every pixel: Pixel {
     result.has(pixel)
       == (pixel < @area()
@@ -205,14 +210,14 @@ fn stroke(canvas: Canvas, points: [Point], width: Length) -> List<Pixel> {
         and is_near_path(pixel % canvas.width, pixel / canvas.width, points, width))
   }
 
-  var pixels = List<Pixel>()
+  var covered = Region(canvas.area())
   for i in 1..points.size {
     (a, b) = (points[i - 1], points[i])
     bounds = Bounds.around(a, b, width)
-    pixels.append(canvas.pixels_where(bounds, point => is_on_segment(point, a, b, width)))
+    covered.add(canvas.pixels_where(bounds, point => is_on_segment(point, a, b, width)))
   }
 
-  pixels
+  covered.pixels
 }
 
 // Fills a closed path by the even-odd rule, a row at a time.
