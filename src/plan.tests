@@ -97,6 +97,11 @@ test "a small sealed area stays whole until the front gets to it" {
   expect shown(Plan(scene.parse(far_pocket)), 1) == ".".repeat(36) + "####"
 }
 
+test "one that the front has got to overlaps the end of the open picture" {
+  near_pocket = "size 40 1\nframes 3\nstart point 3 0\nbarrier point 2 0\nat 1 33px\nat 2 100%"
+  expect shown(Plan(scene.parse(near_pocket)), 1) == "#" + ".".repeat(33) + "######"
+}
+
 // The order in which the pixels of a 41 by 41 picture go.
 fn order_in_square(lines: Str) -> List<Pixel> {
   Plan(scene.parse("size 41 41\nframes 10\n{lines}")).dissolve.ranking.order
