@@ -83,6 +83,11 @@ pub fn Plan.new(scene: Scene) -> Plan uses nothing {
     )
   }
 
+  claim if succeeds {
+    last arrivals_for returned found
+      and ranking.is_in_arrival_order(result.dissolve.ranking.order, found.turns, result.zones)
+  }
+
   claim if succeeds { result.dissolve.ranking.spares(result.zones) }
   claim if succeeds {
     result.dissolve.ranking.unseals_within(
@@ -126,6 +131,7 @@ pub fn Plan.new(scene: Scene) -> Plan uses nothing {
 
 fn arrivals_for(scene: Scene, zones: [Zone]) -> Arrivals {
   claim if succeeds { follows_barriers(result, scene) }
+  claim if succeeds { last front.spread returned spread and result == spread }
   claim succeeds or not meaning.has_usable_marks(scene)
 
   is_barrier = barrier_map(scene)
