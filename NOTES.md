@@ -3,11 +3,25 @@
 ## Open questions
 - **Does "before the final frame" mean in the frame before it?** It's taken that way, since that
   satisfies both readings. So a sealed area goes ahead of the last of the open picture, and a scene
-  whose schedule leaves it too little room is refused.
+  whose schedule leaves it too little room is refused. That includes one with no `at` whose only
+  start is inside a small ring. If time is short, a sealed area may also open behind a part of its
+  barrier that's still whole, while the open front stands still. If it means "by the final frame",
+  none of that would happen.
 - **What about a protected shape inside a sealed area?** Protection wins, so it may last until the
   final frame.
 - **What about protected shapes that overlap?** A shared pixel goes with the later shape, so that no
   shape is damaged before its turn.
+- **Are barriers that touch one barrier?** They're taken as one, and a barrier's own pixels aren't
+  an area that it seals off. So a block that touches the back of a wall is eaten through the wall,
+  before the area around it, and its core may last until the final frame. The alternative is to
+  count a barrier that's behind another as sealed off.
+- **Should a barrier keep in the quick ground around a start?** It doesn't. Beside a start, a
+  barrier is eaten quickly, and when the front has come around it, the patch behind it goes several
+  times as fast as its surroundings. The alternative is to measure the distance around barriers,
+  which would change the masks of such scenes.
+- **May a run replace files that it didn't make?** It goes by their names alone, so footage that's
+  named `frame_00001.ppm` onward is lost if its folder is given, and so is a scene that's named like
+  a mask. The alternative is to refuse unless each such file looks like a mask.
 
 ## Rules that must always hold
 1. Each frame has lost exactly as many pixels as I scheduled, and the final frame has lost them all.
@@ -33,7 +47,7 @@
 - An area behind two separate barriers goes after the area between them.
 - A sealed area is eaten from its barrier inward.
 - A protected shape slows the front, so that it tends to go from its rim inward. It doesn't seal
-  anything off.
+  anything off: the front passes under it unseen, and comes out on the other side.
 - The ground within about a third of a grain of a start is quicker, even behind a barrier.
 - A shape that's wholly off the picture is refused, and so is a start that's wholly under a barrier.
   If only part of a start is under one, that part starts nothing.
@@ -41,3 +55,4 @@
   is filled by the even-odd rule.
 - Coordinates and lengths are at most a million in size.
 - A scene that's refused changes no files.
+- A run that's killed may leave a hidden, unfinished file, until a later run saves that frame.

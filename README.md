@@ -40,6 +40,7 @@ Shapes are in whole pixels, from 0 0 at the top left, and may reach past the pic
     polygon X Y X Y X Y ...
 
 On four cores, 96 frames of 1920 by 1080 take about 3 seconds, and 48 of 3840 by 2160 about 13.
+A run needs some 20 to 35 bytes of memory for each pixel.
 
 ## What's proved, and what's tested
 
@@ -64,7 +65,7 @@ Proved, for any scene that's accepted:
 
 Also proved:
 
-- A shape takes just the pixels of the picture that its formula covers.
+- A shape takes just the pixels of the picture that its formula covers, and lists each once.
 - The open picture, the sealed areas and each protected shape are each ranked in the order that the
   front reached their pixels.
 - A scene that has been read is only refused for a shape that's off the picture, a start that's
