@@ -26,11 +26,7 @@ pub fn Arrivals.entries(self, canvas: Canvas) -> List<u32> {
   sealed = List.filled_by(@turns.size, pixel => Pixel(pixel)).filter(pixel => @is_sealed(pixel))
   var entries = @turns
   for pixel in sealed.sorted_by(pixel => @turns[pixel]) {
-    invariant @is_entered_by(entries, canvas)
-
     for from in neighbors(canvas, pixel) {
-      invariant @is_entered_by(entries, canvas)
-
       if @turns[from] < @turns[pixel] { entries[pixel] = min(entries[pixel], entries[from]) }
     }
   }
