@@ -59,8 +59,8 @@ Proved, for any scene that's accepted:
   of a barrier. Each such pixel is gone in the frame before the final one.
 - Each pixel that's neither sealed off nor protected is a start, or is next to one that goes sooner
   or is protected, and that step isn't out of a barrier.
-- Each sealed pixel is next to one that goes sooner or is protected, unless it can't wait: only
-  sealed pixels go from then until the final frame.
+- Each sealed pixel is next to one that goes sooner or is protected, unless no more of the open
+  picture goes from then until the final frame.
 - The master, cut at a frame's gray, is that frame's mask.
 
 Also proved:
