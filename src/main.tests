@@ -1,6 +1,6 @@
 // These tests run the real main on a simulated machine.
 import server/scenarios {
-  CommandResult, check_concurrent, read_file, read_file_bytes, run_command, write_file,
+  CommandResult, check_concurrent, main_host, read_file, read_file_bytes, run_command, write_file,
 }
 
 fn with_tool(body: fn()) {
@@ -79,5 +79,41 @@ test "whatever fails, a folder with a master has just that dissolve's frames" wi
     expect is_whole_if_marked()
     expect run_command("two masks").exit_code == 0
     expect read_file_bytes("masks/master.ppm") is not none and is_whole_if_marked()
+  })
+}
+
+// Every file and folder on the machine.
+fn on_disk() -> (Map<Text, List<u8>>, Map<Text, Bool>) {
+  main_host().edit_disk(disk => (disk.files, disk.folders))
+}
+
+fn refusal_for(path: Str) -> CommandResult {
+  CommandResult {
+    exit_code: 2,
+    stderr: "dissolve: \"{path}\" has a mask's name, but isn't a mask: move it, or choose another folder\n",
+  }
+}
+
+test "a folder of footage is refused, and the footage is kept" with scenarios {
+  with_tool(() => {
+    write_file("dream.scene", "size 8 4\nframes 3\nstart point 0 0\n")
+    write_file("footage/frame_00029.ppm", "P6\n2 1\n255\nAmzAmy")
+    write_file("footage/frame_00030.ppm", "P6\n2 1\n255\nAmzAmx")
+    before = on_disk()
+    expect run_command("dream.scene footage") == refusal_for("footage/frame_00029.ppm")
+    expect on_disk() == before
+  })
+}
+
+test "a scene that's named like the master is kept" with scenarios {
+  with_tool(() => {
+    write_file(
+      "masks/master.ppm",
+      "size 10 1\nframes 5\nstart point 0 0\nbarrier point 4 0\nprotect point 1 0\n",
+    )
+
+    before = on_disk()
+    expect run_command("masks/master.ppm masks") == refusal_for("masks/master.ppm")
+    expect on_disk() == before
   })
 }
