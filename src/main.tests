@@ -117,3 +117,72 @@ test "a scene that's named like the master is kept" with scenarios {
     expect on_disk() == before
   })
 }
+
+// The names that have a form are the masks', in alphabetical order.
+table Name | text: Str          | form: Form? {
+  first    | "frame_00001.ppm"  | :frame
+  third    | "frame_00003.ppm"  | :frame
+  highest  | "frame_65536.ppm"  | :frame
+  master   | "master.ppm"       | :master
+  short    | "frame_0001.ppm"   | none
+  long     | "frame_000001.ppm" | none
+  zero     | "frame_00000.ppm"  | none
+  too_high | "frame_65537.ppm"  | none
+  capital  | "Master.ppm"       | none
+  backup   | "master.ppm.bak"   | none
+}
+
+type Form = frame | master | color | gray_frame | tinted_master | cut_short | empty | folder
+
+fn put(path: Str, form: Form) {
+  match form {
+    :frame => write_file(path, concat(["P6\n1 2\n255\n", [0, 0, 0, 255, 255, 255]]))
+    :master => write_file(path, "P6\n1 2\n65535\nabababcdcdcd")
+    :color => write_file(path, concat(["P6\n1 2\n255\n", [0, 0, 0, 255, 0, 255]]))
+    :gray_frame => write_file(path, "P6\n1 2\n255\naaabbb")
+    :tinted_master => write_file(path, "P6\n1 2\n65535\nabababcdcdce")
+    :cut_short => write_file(path, concat(["P6\n1 2\n255\n", [0, 0, 0]]))
+    :empty => write_file(path, "")
+    :folder => main_host().edit_disk(disk => { disk.folders[path] = true })
+  }
+}
+
+// An item with no form is the mask that belongs under its name, or else a frame.
+data Item { name: Name, form: Form? }
+type Items = List<Item> where it.size <= 6
+
+test "whatever the folder holds, a run replaces just the masks, or changes nothing" (items: Items)
+    with scenarios {
+  with_tool(() => {
+    forms = Map.of(items, item => (item.name, item.form else item.name.form else Form.frame))
+    for name, form in forms { put("masks/{name.text}", form) }
+    before = on_disk()
+    outcome = run_command("two masks")
+    in_the_way = Name.all.first_where(name => {
+      name.form is some(right) and forms.get(name) is some(form) and form != right
+    })
+
+    if in_the_way is some(name) {
+      expect outcome == refusal_for("masks/{name.text}")
+      expect on_disk() == before
+      return
+    }
+
+    expect outcome.exit_code == 0
+    after = on_disk()
+
+    // Those are the files of a run into an empty folder, and all that didn't have a mask's name.
+    expect run_command("two fresh").exit_code == 0
+    var (files, folders) = before
+    for name in Name.all {
+      if name.form is not none { _ = files.swap_remove("masks/{name.text}") }
+    }
+
+    for name in ["frame_00001.ppm", "frame_00002.ppm", "master.ppm"] {
+      files["masks/{name}"] = read_file_bytes("fresh/{name}") else panic("it was just saved")
+    }
+
+    folders["masks"] = true
+    expect after == (files, folders)
+  })
+}

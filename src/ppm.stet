@@ -1,21 +1,49 @@
 // Masks as binary PPM pictures.
-import ./shapes { Canvas }
+import ./shapes { Canvas, Side }
 
-fn header(canvas: Canvas, white: Int) -> List<u8> {
-  "P6\n{canvas.width} {canvas.height}\n{white}\n".into_bytes()
+pub table Kind | white: Int | pixel_size: Int {
+  frame        | 255        | 3
+  master       | 65_535     | 6
+}
+
+fn header(canvas: Canvas, kind: Kind) -> List<u8> {
+  "P6\n{canvas.width} {canvas.height}\n{kind.white}\n".into_bytes()
+}
+
+// Whether a file has the form that this program saves, at any size.
+pub spec fn is_mask(file: [u8], kind: Kind) -> Bool {
+  any canvas: Canvas { is_mask_of(file, kind, canvas) }
+}
+
+spec fn is_mask_of(file: [u8], kind: Kind, canvas: Canvas) -> Bool {
+  start = header(canvas, kind).size
+  file.size == start + kind.pixel_size * canvas.area()
+    and file[..start] == header(canvas, kind)
+    and are_mask_samples(file[start..], kind)
+}
+
+// Whether each pixel is pure black or white in a frame, or gray in the master.
+spec fn are_mask_samples(samples: [u8], kind: Kind) -> Bool {
+  match kind {
+    :frame => samples.size % 3 == 0 and every at in 0..samples.size {
+      samples[at] is 0 | 255 and samples[at] == samples[at - at % 3]
+    }
+    :master => samples.size % 6 == 0
+      and every at in 0..samples.size { samples[at] == samples[at - at % 6 + at % 2] }
+  }
 }
 
 // A pixel that's gone is black, and the others are white.
 pub fn black_and_white(canvas: Canvas, mask: [Bool]) -> List<u8> {
   require mask.size == canvas.area()
 
-  header(canvas, 255) + mask_samples(mask)
+  header(canvas, :frame) + mask_samples(mask)
 }
 
 pub fn grayscale(canvas: Canvas, grays: [u16]) -> List<u8> {
   require grays.size == canvas.area()
 
-  header(canvas, 65_535) + gray_samples(grays)
+  header(canvas, :master) + gray_samples(grays)
 }
 
 fn mask_samples(mask: [Bool]) -> List<u8> {
