@@ -19,9 +19,6 @@
   barrier is eaten quickly, and when the front has come around it, the patch behind it goes several
   times as fast as its surroundings. The alternative is to measure the distance around barriers,
   which would change the masks of such scenes.
-- **May a run replace files that it didn't make?** It goes by their names alone, so footage that's
-  named `frame_00001.ppm` onward is lost if its folder is given, and so is a scene that's named like
-  a mask. The alternative is to refuse unless each such file looks like a mask.
 
 ## Rules that must always hold
 1. Each frame has lost exactly as many pixels as I scheduled, and the final frame has lost them all.
@@ -32,6 +29,8 @@
    behind one before the front gets there, unless rule 4 leaves no time to wait.
 6. The gray master and the frames show the same dissolve.
 7. The same scene always gives the same masks.
+8. A run never removes or changes a file of mine that isn't a mask.
+9. A run that's refused changes no files.
 
 ## Other rules
 - The picture is whole just before frame 1, so frame 1 has already lost some, unless `at 1 0%` says
@@ -54,5 +53,9 @@
 - A line or a ring covers the pixels within half its width, and a polygon includes its outline and
   is filled by the even-odd rule.
 - Coordinates and lengths are at most a million in size.
-- A scene that's refused changes no files.
+- The masks' names are `master.ppm`, and `frame_00001.ppm` to `frame_65536.ppm` with five digits. On
+  a disk that ignores case, they're those names in any case.
+- A link isn't a mask, even if it leads to one. Nor is a picture of a size that no scene can have.
+- A file that takes a mask's name while the masks are being saved is kept, and the run fails there.
+  One that overwrites an earlier mask between its check and its removal is lost.
 - A run that's killed may leave a hidden, unfinished file, until a later run saves that frame.

@@ -12,9 +12,15 @@ That prints how many pixels go in each frame and when each spared area goes, and
 - `master.ppm`, in 16-bit gray, for a gradient wipe. Darker pixels go sooner: frame F of N has lost
   exactly the pixels whose gray is below 65536 × F / N.
 
-Masks with those names that are already in the folder are removed, and other files are left alone.
+Earlier masks in the folder are removed, and other files are left alone. A file with a mask's name
+counts as one just if it has the form that this program saves under that name, at any size: the same
+form of header, exactly that many pixels, and every pixel pure black or white in a frame, or gray in
+the master. **Your own pictures in just that form can't be told from masks,** and are removed too.
+If anything else has a mask's name, the run names the first such file and changes nothing.
+
 The master is saved last, so a folder that has one is complete. The exit code is 1 for a mistake in
-the scene, and 2 for one in the command line or for a file that can't be read or saved.
+the scene, which comes before any trouble with the folder. It's 2 for a mistake in the command line,
+or for a file that's in the way or can't be read or saved.
 
 ## Scenes
 
@@ -44,7 +50,7 @@ A run needs some 20 to 35 bytes of memory for each pixel.
 
 ## What's proved, and what's tested
 
-The proofs begin with the scene as it was read, and end with the masks in memory. They cover every
+The proofs of the masks begin with the scene as it was read, and end in memory. They cover every
 run that finishes. The main ones are in src/rules.stet, src/masks.stet and `Plan.new`, and
 src/meaning.stet defines their terms.
 
@@ -71,6 +77,8 @@ Also proved:
 - A scene that has been read is only refused for a shape that's off the picture, a start that's
   under a barrier, amounts that can't be met, or more sealed pixels than go before the final frame.
 - Saving doesn't begin until the scene is accepted, and nothing else changes a file.
+- A file is only removed if it had a mask's form when it was read, and saving replaces no file. A run
+  that's refused for a file in the way has removed and saved nothing.
 - Making the plan uses no clock, system randomness or other outside input.
 
 Only tested:
@@ -85,6 +93,8 @@ Only tested:
   under a protected shape once it has got there.
 - Reading the scene, the even pace between amounts, that mistakes are refused and with what message,
   and the printed report.
+- Which names are masks' names, that earlier masks are always recognized, and that anything else
+  with such a name is refused, the first in alphabetical order.
 - That the same scene gives the same files, on one core or several.
 - The saved files, which a script checks against the rules above at 1920 by 1080, and saving through
   crashes, disk failures and two runs at once.

@@ -39,11 +39,17 @@ fn report_mistake(file: cli.File, mistake: Mistake) -> u8 {
   io.report(1, "dissolve: {system.unquoted_line("{place}: {mistake.message}")}")
 }
 
+fn report_other_file(path: Str) -> u8 {
+  problem = "\"{path}\" has a mask's name, but isn't a mask"
+  io.report(2, "dissolve: {system.unquoted_line(problem)}: move it, or choose another folder")
+}
+
 fn main() -> u8 {
   options = cli.read<Options>("dissolve") catch e { return cli.report(e) }
   run(options) catch failure {
     return match failure {
       Mistake(mistake) => report_mistake(options.scene, mistake)
+      output.NotAMask(other) => report_other_file(other.path)
       io.Error(e) => io.report(2, "dissolve: {e}")
     }
   }

@@ -1,6 +1,7 @@
 // These tests run the real main on a simulated machine.
 import server/scenarios {
-  CommandResult, check_concurrent, main_host, read_file, read_file_bytes, run_command, write_file,
+  CommandResult, check_concurrent, main_host, read_file, read_file_bytes, run_command,
+  set_disk_fault, start_command, wait_for, write_file,
 }
 
 fn with_tool(body: fn()) {
@@ -143,7 +144,9 @@ fn put(path: Str, form: Form) {
     :tinted_master => write_file(path, "P6\n1 2\n65535\nabababcdcdce")
     :cut_short => write_file(path, concat(["P6\n1 2\n255\n", [0, 0, 0]]))
     :empty => write_file(path, "")
-    :folder => main_host().edit_disk(disk => { disk.folders[path] = true })
+    :folder => main_host().edit_disk(disk => {
+      for folder in [path.cut('/').0, path] { disk.folders[folder] = true }
+    })
   }
 }
 
@@ -184,5 +187,50 @@ test "whatever the folder holds, a run replaces just the masks, or changes nothi
 
     folders["masks"] = true
     expect after == (files, folders)
+  })
+}
+
+test "a mistake in the scene comes before a file that's in the way" with scenarios {
+  with_tool(() => {
+    put("masks/master.ppm", :empty)
+    write_file("walled", "size 3 1\nframes 1\nstart point 0 0\nbarrier point 1 0")
+    before = on_disk()
+    expect run_command("walled masks").exit_code == 1
+    expect on_disk() == before
+  })
+}
+
+test "on a disk that ignores case, a picture is in the way whatever its name's case"
+    with scenarios {
+  with_tool(() => {
+    main_host().edit_disk(disk => { disk.ignores_case = true })
+    name = each("Master.ppm", "FRAME_00002.PPM")
+    put("masks/frame_00001.ppm", :frame)
+    put("masks/{name}", :color)
+    before = on_disk()
+    expect run_command("two masks") == refusal_for("masks/{name.lower_ascii()}")
+    expect on_disk() == before
+  })
+}
+
+test "whatever fails, a folder with a picture in the way is left as it was" with scenarios {
+  with_tool(() => {
+    expect run_command("three masks").exit_code == 0
+    put("masks/frame_00002.ppm", :color)
+    before = on_disk()
+    simulate(() => { expect run_command("two masks").exit_code != 0 })
+    expect on_disk() == before
+  })
+}
+
+test "a picture that arrives while the masks are being saved is kept" with scenarios {
+  with_tool(() => {
+    set_disk_fault(:slow(100ms))
+    running = start_command("three masks")
+    wait_for(60s, () => read_file_bytes("masks/frame_00001.ppm") is not none)
+    path = each("masks/frame_00003.ppm", "masks/master.ppm")
+    write_file(path, "hers")
+    expect running.wait_for_exit(60s) == 2
+    expect read_file(path) == "hers"
   })
 }

@@ -20,6 +20,9 @@ fn kind_named(name: Str) -> ppm.Kind? {
 
 fn path_in(folder: Path, name: Str) -> Path { "{folder}/{name}" }
 
+// Something of the editor's that's in the way.
+pub data NotAMask { path: Text }
+
 // Whether the file has a mask's name, and what was read of it shows that it has that mask's form.
 spec fn is_known_mask(folder: Path, path: Path) -> Bool {
   any name: Text {
@@ -29,25 +32,63 @@ spec fn is_known_mask(folder: Path, path: Path) -> Bool {
   }
 }
 
+// Lists the masks alphabetically, which puts the master last. It fails at the first thing that has
+// a mask's name but isn't one.
+fn earlier_masks(folder: Path) -> List<Path> {
+  claim never uses files except [files.read]
+  claim if succeeds {
+    every path in result { is_known_mask(folder, path) }
+  }
+
+  var masks = List<Path>()
+
+  // On a disk that ignores case, Master.ppm is in the way of master.ppm.
+  for name in io.list_names(folder).map(listed => listed.lower_ascii()).sorted() {
+    invariant every path in masks { is_known_mask(folder, path) }
+
+    kind = kind_named(name) else continue
+    path = path_in(folder, name)
+    found = io.stat_no_follow(path) else continue
+    if found.kind is not :file or not ppm.holds_mask(io.open(path), kind) {
+      fail NotAMask { path: path.display() }
+    }
+
+    masks.push(path)
+  }
+
+  masks
+}
+
 // An earlier run's masks are removed first, since any that stayed would play as part of this
 // dissolve. The master is the first to go and the last to come, so a folder that has one is whole.
 pub fn save(dissolve: Dissolve, canvas: Canvas, folder: Path) {
-  // Only masks are removed.
+  // Only masks are removed, and nothing is replaced.
   claim before io.remove(path, _) { is_known_mask(folder, path) }
-  claim never uses files except [files.read, io.make_folders, io.lock, io.remove, io.save]
+  claim never uses files except [
+    files.read,
+    io.make_folders,
+    io.lock,
+    io.sync,
+    io.remove,
+    io.save_new,
+  ]
+
+  // A folder that's refused is left as it was.
+  claim if fails NotAMask(_) { io.remove never called and io.save_new never called }
 
   io.make_folders(folder)
   _lock = io.lock("{folder}/")
-  io.remove("{folder}/{master_name}")
-  for name in io.list_names(folder) {
-    if is_frame_name(name) { io.remove("{folder}/{name}") }
-  }
-
+  earlier = earlier_masks(folder)
+  io.sync(folder)  // A run that was killed may have removed the master, but not yet for good.
+  for path in reverse earlier { io.remove(path) }
   for frame in 1..=dissolve.schedule.frames() {
-    io.save("{folder}/{frame_name(frame)}", ppm.black_and_white(canvas, dissolve.mask(frame)))
+    io.save_new(
+      path_in(folder, frame_name(frame)),
+      ppm.black_and_white(canvas, dissolve.mask(frame)),
+    )
   }
 
-  io.save("{folder}/{master_name}", ppm.grayscale(canvas, dissolve.master()))
+  io.save_new(path_in(folder, master_name), ppm.grayscale(canvas, dissolve.master()))
 }
 
 test "only a name that this program writes counts as a frame" {

@@ -1,4 +1,5 @@
 // Masks as binary PPM pictures.
+import io
 import ./shapes { Canvas, Side }
 
 pub table Kind | white: Int | pixel_size: Int {
@@ -31,6 +32,69 @@ spec fn are_mask_samples(samples: [u8], kind: Kind) -> Bool {
     :master => samples.size % 6 == 0
       and every at in 0..samples.size { samples[at] == samples[at - at % 6 + at % 2] }
   }
+}
+
+const longest_header = "P6\n65535 65535\n65535\n".size
+const pixels_per_read = 16_384
+
+// Whether the file is a mask. It's read in pieces, since an earlier mask may be far larger than
+// this run's.
+pub fn holds_mask(file: io.File, kind: Kind) -> Bool {
+  claim never uses files except [files.read]
+  claim every contents: List<u8> {
+    if succeeds and result and io.holds(file.name, contents) { is_mask(contents, kind) }
+  }
+
+  size = file.size()
+  top = file.read_exact(0, min(size, longest_header)) else return false
+  canvas = canvas_in(top) else return false
+  expected = header(canvas, kind)
+  if not top.starts_with(expected) or size != expected.size + kind.pixel_size * canvas.area() {
+    return false
+  }
+
+  var at = expected.size
+  while at < size {
+    invariant expected.size <= at <= size and (size - at) % kind.pixel_size == 0
+    invariant every contents: List<u8> {
+      if io.holds(file.name, contents) {
+        contents.size == size
+          and contents[..expected.size] == expected
+          and are_mask_samples(contents[expected.size..at], kind)
+      }
+    }
+
+    samples =
+      file.read_exact(at, min(size - at, kind.pixel_size * pixels_per_read)) else return false
+    if not has_mask_samples(samples, kind) { return false }
+    at += samples.size
+  }
+
+  true
+}
+
+// The size that a header gives. The rest of it isn't checked.
+fn canvas_in(top: [u8]) -> Canvas? {
+  [_, width, height, ..] = top.words().list() else return none
+  Canvas { width: try Side.of(try width.to_int()), height: try Side.of(try height.to_int()) }
+}
+
+fn has_mask_samples(samples: [u8], kind: Kind) -> Bool {
+  require samples.size % kind.pixel_size == 0
+  claim result == are_mask_samples(samples, kind)
+
+  for pixel in 0..samples.size / kind.pixel_size {
+    invariant are_mask_samples(samples[..kind.pixel_size * pixel], kind)
+
+    is_right = match kind {
+      :frame => samples[3 * pixel..3 * pixel + 3] is [0, 0, 0] | [255, 255, 255]
+      :master => samples[6 * pixel..6 * pixel + 4] == samples[6 * pixel + 2..6 * pixel + 6]
+    }
+
+    if not is_right { return false }
+  }
+
+  true
 }
 
 // A pixel that's gone is black, and the others are white.

@@ -25,3 +25,15 @@ code=0
 "$PROGRAM" missing masks 2> err || code=$?
 test "$code" -eq 2
 grep -q 'no such file or folder' err
+
+# A link or a named pipe isn't a mask, wherever it leads, and the masks beside it stay.
+for make in 'ln -s frame_00001.ppm' 'ln -s ../one/frame_00001.ppm' 'ln -s nowhere' mkfifo; do
+  $make masks/frame_00009.ppm
+  code=0
+  "$PROGRAM" scene masks > out 2> err || code=$?
+  test "$code" -eq 2
+  test ! -s out
+  grep -q "frame_00009.ppm\" has a mask's name" err
+  rm masks/frame_00009.ppm
+  diff -r masks again
+done
