@@ -1,30 +1,14 @@
 # Notes
 
 ## Open questions
-- **Does "before the final frame" mean in the frame before it?** It's taken that way, since that
-  satisfies both readings. So a sealed area goes ahead of the last of the open picture, and a scene
-  whose schedule leaves it too little room is refused. That includes one with no `at` whose only
-  start is inside a small ring. If time is short, a sealed area may also open behind a part of its
-  barrier that's still whole, while the open front stands still. If it means "by the final frame",
-  none of that would happen.
-- **What about a protected shape inside a sealed area?** Protection wins, so it may last until the
-  final frame.
-- **What about protected shapes that overlap?** A shared pixel goes with the later shape, so that no
-  shape is damaged before its turn.
-- **Are barriers that touch one barrier?** They're taken as one, and a barrier's own pixels aren't
-  an area that it seals off. So a block that touches the back of a wall is eaten through the wall,
-  before the area around it, and its core may last until the final frame. The alternative is to
-  count a barrier that's behind another as sealed off.
-- **Should a barrier keep in the quick ground around a start?** It doesn't. Beside a start, a
-  barrier is eaten quickly, and when the front has come around it, the patch behind it goes several
-  times as fast as its surroundings. The alternative is to measure the distance around barriers,
-  which would change the masks of such scenes.
+None.
 
 ## Rules that must always hold
 1. Each frame has lost exactly as many pixels as I scheduled, and the final frame has lost them all.
 2. A pixel that's gone never comes back.
 3. My protected shapes go only after everything else, in the order that I gave.
-4. An area that my barriers seal off is gone before the final frame.
+4. An area that my barriers seal off is gone before the final frame, which means in the frame before
+   it.
 5. The front goes around my barriers, and doesn't leak through them while they hold. No hole opens
    behind one before the front gets there, unless rule 4 leaves no time to wait.
 6. The gray master and the frames show the same dissolve.
@@ -39,15 +23,25 @@
 - Amounts may be in any order. One that goes back, repeats a frame, is after the final frame, is
   more than the picture or leaves something in the final frame is refused.
 - A barrier's own pixels aren't spared. The front eats them slowly, and doesn't come out of them.
-- A sealed area goes after the open picture if the schedule has time for that. If not, it goes as
-  late as it can, and a little of the open picture is left for the final frame.
+- Barriers that touch are one barrier, and a barrier's own pixels aren't an area that it seals off.
+- A sealed area goes after the open picture if the schedule has time for that. If not, it's rushed:
+  it goes as late as it can, and some of the open picture is left for the final frame. It may then
+  open behind a part of its barrier that's still whole, while the open front stands still.
+- The report says when sealed areas are rushed, which is when fewer pixels than `unprotected` are
+  gone in the frame before the final one. It gives the difference, and suggests `unprotected` for
+  that frame.
+- A scene that seals off more than goes before the final frame is refused, even if it has no `at`.
+  It gets the same suggestion, unless it has only one frame.
+- Protection wins inside a sealed area, so a protected shape there may last until the final frame.
+- A pixel that protected shapes share goes with the later one.
 - A sealed area that's under a quarter of the open picture's size overlaps the end of it, so that it
   doesn't vanish at once. It still waits for the front to eat through its barrier.
 - An area behind two separate barriers goes after the area between them.
 - A sealed area is eaten from its barrier inward.
 - A protected shape slows the front, so that it tends to go from its rim inward. It doesn't seal
   anything off: the front passes under it unseen, and comes out on the other side.
-- The ground within about a third of a grain of a start is quicker, even behind a barrier.
+- The ground within about a third of a grain of a start is quicker, and that reaches behind a
+  barrier.
 - A shape that's wholly off the picture is refused, and so is a start that's wholly under a barrier.
   If only part of a start is under one, that part starts nothing.
 - A line or a ring covers the pixels within half its width, and a polygon includes its outline and

@@ -45,6 +45,9 @@ Shapes are in whole pixels, from 0 0 at the top left, and may reach past the pic
     ring X Y RADIUS WIDTH         line WIDTH X Y X Y ...
     polygon X Y X Y X Y ...
 
+Barriers that touch are one barrier. So a block on the back of a wall is eaten through the wall,
+ahead of the area around it. To prevent that, leave a gap between them. One pixel is enough.
+
 On four cores, 96 frames of 1920 by 1080 take about 3 seconds, and 48 of 3840 by 2160 about 13.
 A run needs some 20 to 35 bytes of memory for each pixel.
 
