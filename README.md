@@ -45,6 +45,11 @@ Shapes are in whole pixels, from 0 0 at the top left, and may reach past the pic
     ring X Y RADIUS WIDTH         line WIDTH X Y X Y ...
     polygon X Y X Y X Y ...
 
+A sealed area is gone in the frame before the final one. If the schedule doesn't clear everything
+unprotected by then, the area is rushed: it goes early, and some of the open picture hangs until the
+final frame. The report says so, and suggests the cure, such as `at 23 unprotected` for 24 frames.
+If that frame already has an `at`, replace it.
+
 Barriers that touch are one barrier. So a block on the back of a wall is eaten through the wall,
 ahead of the area around it. To prevent that, leave a gap between them. One pixel is enough.
 
@@ -95,7 +100,8 @@ Only tested:
 - How a sealed area's pixels are spread among the open ones, and that the front only comes out from
   under a protected shape once it has got there.
 - Reading the scene, the even pace between amounts, that mistakes are refused and with what message,
-  and the printed report.
+  and the printed report, including its warning of a rushed sealed area and that the suggestion
+  cures it.
 - Which names are masks' names, that earlier masks are always recognized, and that anything else
   with such a name is refused, the first in alphabetical order.
 - That the same scene gives the same files, on one core or several.

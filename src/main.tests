@@ -46,6 +46,22 @@ test "a scene with a mistake leaves the earlier masks alone" with scenarios {
   })
 }
 
+test "a scene that seals off too much gets a suggestion, unless it has one frame" with scenarios {
+  with_tool(() => {
+    (frames, remedy) = each(
+      (4, "7px go before the final frame: schedule more by then (try 'at 3 unprotected')"),
+      (2, "5px go before the final frame: schedule more by then (try 'at 1 unprotected')"),
+      (1, "0px go before the final frame: schedule more by then"),
+    )
+
+    write_file("iris.scene", "size 10 1\nframes {frames}\nstart point 0 0\nbarrier point 1 0\n")
+    expect run_command("iris.scene masks") == CommandResult {
+      exit_code: 1,
+      stderr: "dissolve: iris.scene: barriers seal off 8px, but only {remedy}, or add a start behind them\n",
+    }
+  })
+}
+
 test "each other failure has a message and an exit code" with scenarios {
   with_tool(() => {
     write_file("empty", "")
@@ -116,6 +132,20 @@ test "a scene that's named like the master is kept" with scenarios {
     before = on_disk()
     expect run_command("masks/master.ppm masks") == refusal_for("masks/master.ppm")
     expect on_disk() == before
+    expect run_command("masks/master.ppm elsewhere") == CommandResult {
+      stdout: """
+        frame    removed       gone
+            1          2          2
+            2          2          4
+            3          2          6
+            4          2          8
+            5          2         10
+        sealed areas: frames 2 to 4
+        sealed areas are rushed, leaving 1px of the open picture for the final frame: try 'at 4 unprotected'
+        protected shape on line 5: frame 5
+
+        """,
+    }
   })
 }
 

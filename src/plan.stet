@@ -8,7 +8,7 @@ import ./meaning
 import ./ranking { Pixel, Ranking, Zone }
 import ./region { Region }
 import ./scene { Amount, Goal, Mark, Mistake, Scene }
-import ./schedule { Keyframe, PixelCount, Schedule }
+import ./schedule { Frame, Keyframe, PixelCount, Schedule }
 
 // A barrier's own pixels crumble after the front has come up against it. A protected shape is slow
 // enough that the front surrounds it first, so that it goes from its rim inward.
@@ -121,7 +121,7 @@ pub fn Plan.new(scene: Scene) -> Plan uses nothing {
   deadline = timing.gone[scene.frames - 1]
   entries = arrivals.entries(scene.canvas)
   ranked = Ranking(arrivals.turns, entries, zones, deadline) catch sealed {
-    fail no_time_for(sealed.pixels, deadline)
+    fail no_time_for(sealed.pixels, deadline, scene.frames)
   }
 
   proof ranks_by_steps(ranked, zones, arrivals, scene)
@@ -150,9 +150,20 @@ fn mark_sealed(edit zones: [Zone], arrivals: Arrivals) {
   }
 }
 
-fn no_time_for(sealed: Int, deadline: Int) -> Mistake {
+// Suggests the amount that leaves the sealed areas time to go after the open picture.
+pub fn advice_for_sealed(frames: Frame) -> Text {
+  require frames > 1
+
+  "try 'at {frames - 1} unprotected'"
+}
+
+fn no_time_for(sealed: Int, deadline: Int, frames: Frame) -> Mistake {
   problem = "barriers seal off {sealed}px, but only {deadline}px go before the final frame"
-  Mistake { line: none, message: "{problem}: schedule more by then, or add a start behind them" }
+  advice = if frames > 1 { " ({advice_for_sealed(frames)})" } else { "" }
+  Mistake {
+    line: none,
+    message: "{problem}: schedule more by then{advice}, or add a start behind them",
+  }
 }
 
 fn pixels_of(mark: Mark, scene: Scene) -> List<Pixel> {

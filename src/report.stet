@@ -1,5 +1,5 @@
 // Tells the editor what her schedule came to, so that she can adjust it.
-import ./plan { Plan }
+import ./plan { Plan, advice_for_sealed }
 import ./ranking { Zone }
 import ./scene { Scene }
 
@@ -13,7 +13,16 @@ pub fn describe(scene: Scene, plan: Plan) -> Text {
   }
 
   spans = spans_of_zones(plan)
-  if spans.get(:sealed) is some(span) { text.add("sealed areas: {span.text()}\n") }
+  if spans.get(:sealed) is some(span) {
+    text.add("sealed areas: {span.text()}\n")
+    unprotected = plan.zones.count(zone => zone is not :protected(_))
+    left = unprotected - gone[scene.frames - 1]
+    if left > 0 {
+      problem = "sealed areas are rushed, leaving {left}px of the open picture for the final frame"
+      text.add("{problem}: {advice_for_sealed(scene.frames)}\n")
+    }
+  }
+
   for number, mark in scene.protected {
     fate = spans.get(:protected(u32(number)))?.text() else "wholly inside later shapes"
     text.add("protected shape on line {mark.line}: {fate}\n")
