@@ -97,8 +97,9 @@ Only tested:
   resistance, doesn't hurry along the far side of a wall, and breaks barriers in turn.
 - That the grain, its size and the seed shape the masks, that the ground is quicker near a start,
   and that barriers and protected shapes slow the front.
-- How a sealed area's pixels are spread among the open ones, and that the front only comes out from
-  under a protected shape once it has got there.
+- How a sealed area's pixels are spread among the open ones, including that a small one overlaps the
+  end of the open picture, from whichever side it's entered.
+- That the front only comes out from under a protected shape once it has got there.
 - Reading the scene, the even pace between amounts, that mistakes are refused and with what message,
   and the printed report, including its warning of a rushed sealed area and that the suggestion
   cures it.

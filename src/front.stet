@@ -23,9 +23,17 @@ pub fn Arrivals.entries(self, canvas: Canvas) -> List<u32> {
   require @turns.size == canvas.area()
   claim @is_entered_by(result, canvas)
 
+  // The earliest way in counts, from whichever side it comes.
+  claim every pixel in 0..@turns.size {
+    not @is_sealed(pixel) or @has_earliest_entry(result, canvas, pixel)
+  }
+
   sealed = List.filled_by(@turns.size, pixel => Pixel(pixel)).filter(pixel => @is_sealed(pixel))
+  in_turn = sealed.sorted_by(pixel => @turns[pixel])
   var entries = @turns
-  for pixel in sealed.sorted_by(pixel => @turns[pixel]) {
+  for done, pixel in in_turn {
+    invariant every earlier in in_turn[..done] { @has_earliest_entry(entries, canvas, earlier) }
+
     for from in neighbors(canvas, pixel) {
       if @turns[from] < @turns[pixel] { entries[pixel] = min(entries[pixel], entries[from]) }
     }
@@ -38,6 +46,9 @@ pub fn Arrivals.entries(self, canvas: Canvas) -> List<u32> {
 fn neighbors(canvas: Canvas, pixel: Int) -> [Int; 4] {
   require 0 <= pixel < canvas.area()
   claim every other in result { other == pixel or canvas.are_neighbors(other, pixel) }
+  claim every other in 0..canvas.area() {
+    if canvas.are_neighbors(other, pixel) { result.has(other) }
+  }
 
   (x, width) = (pixel % canvas.width, canvas.width)
   [

@@ -1,4 +1,5 @@
 import ./grain
+import ./report
 
 // Shows a frame of a scene that's one row high, with a dot for each pixel that's gone.
 fn shown(plan: Plan, frame: schedule.Frame) -> Text {
@@ -100,6 +101,25 @@ test "a small sealed area stays whole until the front gets to it" {
 test "one that the front has got to overlaps the end of the open picture" {
   near_pocket = "size 40 1\nframes 3\nstart point 3 0\nbarrier point 2 0\nat 1 33px\nat 2 100%"
   expect shown(Plan(scene.parse(near_pocket)), 1) == "#" + ".".repeat(33) + "######"
+}
+
+test "it does so from whichever side it's entered" {
+  layout = each(
+    "size 1 40\nstart point 0 3\nbarrier point 0 2",
+    "size 1 40\nstart point 0 36\nbarrier point 0 37",
+    "size 40 1\nstart point 3 0\nbarrier point 2 0",
+    "size 40 1\nstart point 36 0\nbarrier point 37 0",
+  )
+
+  described = scene.parse("{layout}\nframes 3\nat 1 33px\nat 2 100%")
+  expect report.describe(described, Plan(described)) == """
+    frame    removed       gone
+        1         33         33
+        2          7         40
+        3          0         40
+    sealed areas: frames 1 to 2
+
+    """
 }
 
 // The order in which the pixels of a 41 by 41 picture go.

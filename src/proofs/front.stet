@@ -70,3 +70,12 @@ pub spec fn Arrivals.is_entered_by(self, entries: [u32], canvas: Canvas) -> Bool
       })
   }
 }
+
+// Whether the pixel's entry is no later than that of any neighbor that the front reached first.
+pub spec fn Arrivals.has_earliest_entry(self, entries: [u32], canvas: Canvas, pixel: Int) -> Bool {
+  entries.size == @turns.size and 0 <= pixel < @turns.size and every from, earlier in @turns {
+    if canvas.are_neighbors(from, pixel) and earlier < @turns[pixel] {
+      entries[pixel] <= entries[from]
+    }
+  }
+}
