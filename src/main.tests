@@ -149,6 +149,26 @@ test "a scene that's named like the master is kept" with scenarios {
   })
 }
 
+test "a scene that's named almost like a frame can be run from the folder again" with scenarios {
+  with_tool(() => {
+    dream = "size 8 4\nframes 3\nstart point 0 0\n"
+    write_file("masks/frame_0001.ppm", dream)
+    for _ in 0..2 {
+      expect run_command("masks/frame_0001.ppm masks") == CommandResult {
+        stdout: """
+          frame    removed       gone
+              1         10         10
+              2         11         21
+              3         11         32
+
+          """,
+      }
+
+      expect read_file("masks/frame_0001.ppm") == dream
+    }
+  })
+}
+
 // The names that have a form are the masks', in alphabetical order.
 table Name | text: Str          | form: Form? {
   first    | "frame_00001.ppm"  | :frame
