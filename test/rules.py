@@ -56,4 +56,10 @@ for grain in ["frost", "smoke", "paper"]:
         assert gone_in(mask, 800, 300, 400, 500) == max(gone - (AREA - 200000), 0)
         assert gone_in(mask, 900, 400, 200, 100) == max(gone - (AREA - 20000), 0)
         assert gone_in(mask, 1701, 0, 219, HEIGHT) == (0 if frame < 5 else 219 * HEIGHT)
+
+    # They all count as masks, so a smaller dissolve replaces them.
+    with open("scene", "w") as file:
+        file.write("size 1 1\nframes 1\nstart point 0 0\n")
+    subprocess.run([os.environ["PROGRAM"], "scene", "masks"], check=True, stdout=subprocess.DEVNULL)
+    assert sorted(os.listdir("masks")) == ["frame_00001.ppm", "master.ppm"]
     shutil.rmtree("masks")
