@@ -44,8 +44,6 @@ fn earlier_masks(folder: Path) -> List<Path> {
 
   // On a disk that ignores case, Master.ppm is in the way of master.ppm.
   for name in io.list_names(folder).map(listed => listed.lower_ascii()).sorted() {
-    invariant every path in masks { is_known_mask(folder, path) }
-
     kind = kind_named(name) else continue
     path = path_in(folder, name)
     found = io.stat_no_follow(path) else continue

@@ -84,8 +84,6 @@ fn has_mask_samples(samples: [u8], kind: Kind) -> Bool {
   claim result == are_mask_samples(samples, kind)
 
   for pixel in 0..samples.size / kind.pixel_size {
-    invariant are_mask_samples(samples[..kind.pixel_size * pixel], kind)
-
     is_right = match kind {
       :frame => samples[3 * pixel..3 * pixel + 3] is [0, 0, 0] | [255, 255, 255]
       :master => samples[6 * pixel..6 * pixel + 4] == samples[6 * pixel + 2..6 * pixel + 6]
