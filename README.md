@@ -54,13 +54,14 @@ Barriers that touch are one barrier. So a block on the back of a wall is eaten t
 ahead of the area around it. To prevent that, leave a gap between them. One pixel is enough.
 
 On four cores, 96 frames of 1920 by 1080 take about 3 seconds, and 48 of 3840 by 2160 about 13.
-A run needs some 20 to 35 bytes of memory for each pixel.
+Replacing as many earlier masks adds about a second, since each is read first. A run needs some 20
+to 35 bytes of memory for each pixel.
 
 ## What's proved, and what's tested
 
 The proofs of the masks begin with the scene as it was read, and end in memory. They cover every
 run that finishes. The main ones are in src/rules.stet, src/masks.stet and `Plan.new`, and
-src/meaning.stet defines their terms.
+src/meaning.stet defines their terms. Those about your files are on `save` in src/output.stet.
 
 Proved, for any scene that's accepted:
 
@@ -85,8 +86,9 @@ Also proved:
 - A scene that has been read is only refused for a shape that's off the picture, a start that's
   under a barrier, amounts that can't be met, or more sealed pixels than go before the final frame.
 - Saving doesn't begin until the scene is accepted, and nothing else changes a file.
-- A file is only removed if it had a mask's form when it was read, and saving replaces no file. A run
-  that's refused for a file in the way has removed and saved nothing.
+- Apart from a run's own hidden, unfinished files, a file is only removed if it had a mask's form
+  when it was read, and none is replaced. A run that's refused for a file in the way has removed
+  and saved nothing.
 - Making the plan uses no clock, system randomness or other outside input.
 
 Only tested:
@@ -103,8 +105,8 @@ Only tested:
 - Reading the scene, the even pace between amounts, that mistakes are refused and with what message,
   and the printed report, including its warning of a rushed sealed area and that the suggestion
   cures it.
-- Which names are masks' names, that earlier masks are always recognized, and that anything else
-  with such a name is refused, the first in alphabetical order.
+- Which names are masks' names, how a header is spelled, that earlier masks are always recognized,
+  and that anything else with such a name is refused, the first in alphabetical order.
 - That the same scene gives the same files, on one core or several.
 - The saved files, which a script checks against the rules above at 1920 by 1080, and saving through
   crashes, disk failures and two runs at once.
