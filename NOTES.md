@@ -12,9 +12,13 @@ None.
 5. The front goes around my barriers, and doesn't leak through them while they hold. No hole opens
    behind one before the front gets there, unless rule 4 leaves no time to wait.
 6. The gray master and the frames show the same dissolve.
-7. The same scene always gives the same masks.
+7. The same scene, with the same mattes, always gives the same masks.
 8. A run never removes or changes a file of mine that isn't a mask.
-9. A run that's refused changes no files.
+9. A run that's refused prints no report and changes no files.
+10. A run never removes a matte that it uses, by whatever path or link I named it.
+11. A matte covers every pixel that my paint overlaps, and no other, at any size.
+12. A frame that's timed by a name has lost all that goes before that shape, exactly that share of
+    its own pixels, and nothing of any later shape.
 
 ## Other rules
 - The picture is whole just before frame 1, so frame 1 has already lost some, unless `at 1 0%` says
@@ -47,6 +51,17 @@ None.
 - A line or a ring covers the pixels within half its width, and a polygon includes its outline and
   is filled by the even-odd rule.
 - Coordinates and lengths are at most a million in size.
+- A name's colon comes right after it, and is followed by a space. Any well-formed name will do, even
+  `matte` or `unprotected`.
+- Mistakes in the wording come first, and a bad, repeated or unknown name is one. Then comes the
+  first matte that can't be read, then the scene's other mistakes, and then trouble with the folder.
+- If the scene is reached by a link, its mattes are found from the link's folder.
+- Whatever follows a matte's last pixel is ignored, such as a second picture. A plain matte may have
+  comments among its pixels too. One with no width or height isn't a picture.
+- A binary matte's pixels begin after the one blank that follows its maximum. If a comment is
+  attached to the maximum, they begin after that comment's line.
+- A matte that's a hard link to a mask in the folder counts as that mask, and is refused. A copy
+  isn't.
 - The masks' names are `master.ppm`, and `frame_00001.ppm` to `frame_65536.ppm` with five digits. On
   a disk that ignores case, they're those names in any case.
 - A link isn't a mask, even if it leads to one. Nor is a picture of a size that no scene can have.
