@@ -25,7 +25,8 @@ pub fn describe(scene: Scene, plan: Plan) -> Text {
 
   for number, mark in scene.protected {
     fate = spans.get(:protected(u32(number)))?.text() else "wholly inside later shapes"
-    text.add("protected shape on line {mark.line}: {fate}\n")
+    name = if mark.name is some(given) { " {given}" } else { "" }
+    text.add("protected shape{name} on line {mark.line}: {fate}\n")
   }
 
   text

@@ -10,6 +10,15 @@ test "a wall with an even pace is rushed, and the suggestion cures it" {
   expect not report_on(wall + "at 23 unprotected").contains("rushed")
 }
 
+test "a shape's line has its name, if it has one" {
+  shapes = "protect eye: point 1 0\nprotect rectangle 1 0 2 1\nprotect her-hand: point 3 0"
+  expect report_on("size 4 1\nframes 4\nstart point 0 0\n{shapes}").lines()[5..] == [
+    "protected shape eye on line 4: wholly inside later shapes",
+    "protected shape on line 5: frames 2 to 3",
+    "protected shape her-hand on line 6: frame 4",
+  ]
+}
+
 type Column = Int where 1 <= it <= 11
 type Count = Int where 0 <= it <= 12
 

@@ -13,8 +13,8 @@ pub data Scene {
   goals: List<Goal>,
 }
 
-// Each of these keeps its line's number, for messages.
-pub data Mark { line: Int, shape: Shape }
+// Each of these keeps its line's number, for messages. Only a protected shape may have a name.
+pub data Mark { line: Int, name: Text? = none, shape: Shape }
 pub data Goal { line: Int, frame: Frame, amount: Amount }
 
 pub type FourPlaces = Decimal(4)
@@ -28,6 +28,7 @@ pub fn parse(text: Str) -> Scene {
   var canvas: Canvas? = none, frames: Frame? = none, seed: u64? = none
   var material: Material? = none, grain_size: Length? = none
   var starts = List<Mark>(), barriers = List<Mark>(), protected = List<Mark>(), goals = List<Goal>()
+  var numbers = Map<Text, Size>()  // Where each named shape is in `protected`.
   for index, line in text.trim_prefix("\u{feff}").lines() {
     var words = Words { line: index + 1, list: line.cut('#').0.words().list() }
     instruction = words.next() else continue
@@ -45,7 +46,15 @@ pub fn parse(text: Str) -> Scene {
       "size" | "frames" | "grain" | "seed" => fail words.mistake("{instruction} is given twice")
       "start" => starts.push(words.mark())
       "barrier" => barriers.push(words.mark())
-      "protect" => protected.push(words.mark())
+      "protect" => {
+        name = words.label()
+        if name is some(given) {
+          if numbers.has(given) { fail words.mistake("the name '{given}' is given twice") }
+          numbers[given] = protected.size
+        }
+
+        protected.push(Mark { ..words.mark(), name })
+      }
       "at" =>
         goals.push(Goal { line: words.line, frame: words.frame("a frame"), amount: words.amount() })
       else => fail words.expected("size, frames, grain, seed, start, barrier, protect or at")
@@ -121,6 +130,21 @@ fn Words.points(edit self, at_least: Int) -> List<Point> {
 fn Words.material(edit self) -> Material {
   if @next() is some(name) and Material.from_name(name) is some(material) { return material }
   fail @expected("a grain ({Material.all.map(material => material.name).join(", ")})")
+}
+
+// Reads a name and its colon, if the next word ends in one.
+fn Words.label(edit self) -> Text? {
+  name: Text = try @list.get(@taken)?.strip_suffix(":")
+  @taken += 1
+  if not is_name(name) {
+    fail @expected("a name (a letter from a to z, then any such letters, digits and hyphens)")
+  }
+
+  name
+}
+
+fn is_name(word: Str) -> Bool {
+  word.get(0) is some('a'..='z') and word.bytes.all(byte => byte is 'a'..='z' | '0'..='9' | '-')
 }
 
 fn Words.mark(edit self) -> Mark { Mark { line: @line, shape: @shape() } }

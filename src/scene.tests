@@ -62,6 +62,30 @@ test "each shape is read" {
   ]
 }
 
+test "a protected shape may have a name" {
+  name = each("a", "left-eye2", "z--", "circle", "unprotected", "of")
+  expect parse(minimal + "protect {name}: point 1 2\nprotect point 1 2").protected
+      .map(mark => mark.name)
+    == [name, none]
+}
+
+test "a badly formed name is refused" {
+  name = each("", "Face", "faCe", "2nd", "-a", "a_b", "é", "aé", "a:", "a.b", "`", "a\{")
+  expect complaint("protect {name}: point 1 2")
+    == "expected a name (a letter from a to z, then any such letters, digits and hyphens), but found '{name}:'"
+}
+
+test "a name is one word, and only goes before a protected shape" {
+  opening = each("start a:", "barrier a:", "protect her face:", "protect a :", "protect a: b:")
+  expect complaint("{opening} point 1 2").starts_with("expected point, rectangle")
+}
+
+test "a name that's given twice is refused on its second line" {
+  expect parse(
+    minimal + "protect a: point 1 2\nprotect b: point 1 2\nprotect a: point 3 4"
+  ) fails Mistake { line: 6, message: "the name 'a' is given twice" }
+}
+
 test "each kind of amount is read" {
   goals = parse(minimal + "at 2 12.5%\nat 3 700px\nat 4 unprotected").goals
   expect goals.map(goal => goal.frame) == [2, 3, 4]
@@ -85,6 +109,6 @@ test "a mistake says what was expected" {
 }
 
 test "no line makes the reader panic" (words: List<Text>) {
-  opening = each("", "at 1", "grain", "start line", "protect ring")
+  opening = each("", "at 1", "grain", "start line", "protect ring", "protect")
   _ = parse("{minimal}{opening} {words.join(" ")}") catch _ { return }
 }
