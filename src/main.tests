@@ -62,6 +62,27 @@ test "a scene that seals off too much gets a suggestion, unless it has one frame
   })
 }
 
+test "timing that can't be met is refused with its line, and changes nothing" with scenarios {
+  with_tool(() => {
+    (lines, complaint) = each(
+      (
+        "protect eyes: point 4 1\nprotect face: rectangle 3 0 3 3\nat 3 50% of eyes\n",
+        "6: that shape is wholly inside later shapes, so it has no pixels of its own to time",
+      ),
+      (
+        "protect face: rectangle 3 0 3 3\nprotect eyes: point 4 1\nat 2 0% of eyes\nat 3 50% of face\n",
+        "7: that's less than at an earlier frame, and pixels never return",
+      ),
+    )
+
+    write_file("timed.scene", "size 8 4\nframes 4\nstart point 0 0\n{lines}")
+    before = on_disk()
+    expect run_command("timed.scene masks")
+      == CommandResult { exit_code: 1, stderr: "dissolve: timed.scene:{complaint}\n" }
+    expect on_disk() == before
+  })
+}
+
 test "each other failure has a message and an exit code" with scenarios {
   with_tool(() => {
     write_file("empty", "")

@@ -1,6 +1,6 @@
 // What a scene asks of each pixel, in terms that only claims use. Keep it apart from the code
 // in plan.stet that it judges, so that one slip can't change both.
-import ./scene { Amount, Mark, Scene }
+import ./scene { Amount, Mark, Percent, Scene }
 
 pub spec fn covers(scene: Scene, mark: Mark, pixel: Int) -> Bool {
   0 <= pixel < scene.canvas.area()
@@ -24,19 +24,38 @@ pub spec fn unprotected_count(scene: Scene) -> Int {
   range_list(0, scene.canvas.area()).count(pixel => not is_protected(scene, pixel))
 }
 
-// How many pixels an amount stands for. A percentage goes to the nearest pixel, and a half goes up.
-pub spec fn pixels_in(scene: Scene, amount: Amount) -> Int {
-  claim if amount is :percent(percent) {
-    -500_000 < 1_000_000 * result - scene.canvas.area() * percent.units <= 500_000
+// Whether the pixel is in neither this protected shape nor a later one.
+pub spec fn goes_before(scene: Scene, pixel: Int, number: Size) -> Bool {
+  every later in number..scene.protected.size { not covers(scene, scene.protected[later], pixel) }
+}
+
+pub spec fn count_before(scene: Scene, number: Size) -> Int {
+  range_list(0, scene.canvas.area()).count(pixel => goes_before(scene, pixel, number))
+}
+
+// How many of a protected shape's pixels no later one shares.
+pub spec fn own_count(scene: Scene, number: Size) -> Int {
+  range_list(0, scene.canvas.area()).count(pixel => is_protected_by(scene, pixel, number))
+}
+
+// A percentage goes to the nearest pixel, and a half goes up.
+pub spec fn percent_of(whole: Int, percent: Percent) -> Int {
+  claim if whole >= 0 {
+    -500_000 < 1_000_000 * result - whole * percent.units <= 500_000
   }
 
+  millionths = whole * percent.units
+  millionths / 1_000_000 + if millionths % 1_000_000 >= 500_000 { 1 } else { 0 }
+}
+
+// How many pixels an amount stands for.
+pub spec fn pixels_in(scene: Scene, amount: Amount) -> Int {
   match amount {
-    :percent(percent) => {
-      millionths = scene.canvas.area() * percent.units
-      millionths / 1_000_000 + if millionths % 1_000_000 >= 500_000 { 1 } else { 0 }
-    }
+    :percent(percent) => percent_of(scene.canvas.area(), percent)
     :pixels(count) => count
     :unprotected => unprotected_count(scene)
+    :share(percent, number) =>
+      count_before(scene, number) + percent_of(own_count(scene, number), percent)
   }
 }
 
@@ -87,12 +106,14 @@ pub spec fn is_on_picture(scene: Scene, mark: Mark) -> Bool {
   any pixel in 0..scene.canvas.area() { covers(scene, mark, pixel) }
 }
 
-// Whether each amount fits the dissolve, and no two share a frame or would bring pixels back.
+// Whether each amount fits the dissolve, each shape that's timed has pixels of its own, and no two
+// amounts share a frame or would bring pixels back.
 pub spec fn has_usable_amounts(scene: Scene) -> Bool {
   scene.goals.all_distinct(goal => goal.frame) and every goal in scene.goals {
     gone = pixels_in(scene, goal.amount)
     goal.frame <= scene.frames
       and gone <= scene.canvas.area()
+      and (if goal.amount is :share(_, number) { own_count(scene, number) > 0 } else { true })
       and (goal.frame < scene.frames or gone == scene.canvas.area())
       and every later in scene.goals {
         later.frame <= goal.frame or gone <= pixels_in(scene, later.amount)

@@ -7,7 +7,7 @@ import ./masks { Dissolve }
 import ./meaning
 import ./ranking { Pixel, Ranking, Zone }
 import ./region { Region }
-import ./scene { Amount, Goal, Mark, Mistake, Scene }
+import ./scene { Amount, Goal, Mark, Mistake, Percent, Scene }
 import ./schedule { Frame, Keyframe, PixelCount, Schedule }
 
 // A barrier's own pixels crumble after the front has come up against it. A protected shape is slow
@@ -111,8 +111,7 @@ pub fn Plan.new(scene: Scene) -> Plan uses nothing {
 
   // Most of a scene's mistakes are found before the slow work starts.
   var zones = protected_zones(scene)
-  prove zones.count(zone => zone is :open) == meaning.unprotected_count(scene)
-  timing = schedule_for(scene, zones.count(zone => zone is :open))
+  timing = schedule_for(scene, Tally(zones, scene.protected.size))
   arrivals = arrivals_for(scene, zones)
   mark_sealed(edit zones, arrivals)
   proof finds_what_is_sealed(arrivals, scene)
@@ -272,43 +271,76 @@ fn terrain_for(
   Terrain { canvas: scene.canvas, resistance, is_barrier }
 }
 
-// A percentage is rounded to the nearest pixel, and a half is rounded up.
-fn pixel_count(amount: Amount, area: PixelCount, unprotected: PixelCount) -> PixelCount {
-  claim if amount is :percent(percent) {
-    2 * (1_000_000 * result - area * percent.units).abs() <= 1_000_000
+// `before` says how many pixels go before each protected shape, and ends with the whole picture.
+data Tally { before: List<PixelCount> } where before.size > 0
+
+fn Tally.new(zones: [Zone], shapes: Size) -> Tally {
+  var counts = List.filled(shapes + 1, 0)
+  for zone in zones { counts[tier_of(zone)] += 1 }
+
+  var before = List<PixelCount>(), total = 0
+  for count in counts {
+    total += count
+    before.push(total)
   }
 
+  Tally { before }
+}
+
+// The unprotected pixels go first, and then each protected shape's own.
+fn tier_of(zone: Zone) -> Size {
+  if zone is :protected(number) { Int(number) + 1 } else { 0 }
+}
+
+fn Tally.own(self, number: Size) -> PixelCount { @before[number + 1] - @before[number] }
+
+// A percentage is rounded to the nearest pixel, and a half is rounded up.
+fn part_of(whole: PixelCount, percent: Percent) -> PixelCount {
+  claim 2 * (1_000_000 * result - whole * percent.units).abs() <= 1_000_000
+
+  (whole * percent.units + 500_000) / 1_000_000
+}
+
+fn pixel_count(amount: Amount, area: PixelCount, tally: Tally) -> PixelCount {
+  claim if amount is :percent(percent) { result == part_of(area, percent) }
   claim if amount is :pixels(count) { result == count }
-  claim if amount is :unprotected { result == unprotected }
+  claim if amount is :unprotected { result == tally.before[0] }
 
   match amount {
-    :percent(percent) => (area * percent.units + 500_000) / 1_000_000
+    :percent(percent) => part_of(area, percent)
     :pixels(count) => count
-    :unprotected => unprotected
+    :unprotected => tally.before[0]
+    :share(percent, number) => tally.before[number] + part_of(tally.own(number), percent)
   }
 }
 
-fn schedule_for(scene: Scene, unprotected: PixelCount) -> Schedule {
+fn schedule_for(scene: Scene, tally: Tally) -> Schedule {
+  proved require tallies(tally, scene)
   claim if succeeds {
     result.frames() == scene.frames and result.pixels() == scene.canvas.area()
   }
 
   claim if succeeds {
     every goal in scene.goals {
-      result.gone[goal.frame] == pixel_count(goal.amount, scene.canvas.area(), unprotected)
+      result.gone[goal.frame] == meaning.pixels_in(scene, goal.amount)
     }
   }
 
-  claim if unprotected == meaning.unprotected_count(scene) and meaning.has_usable_amounts(scene) {
-    succeeds
+  claim if meaning.has_usable_amounts(scene) { succeeds }
+
+  for goal in scene.goals {
+    if goal.amount is :share(_, number) and tally.own(number) == 0 {
+      fail Mistake {
+        line: goal.line,
+        message: "that shape is wholly inside later shapes, so it has no pixels of its own to time",
+      }
+    }
   }
 
   area = scene.canvas.area()
   goals = scene.goals.sorted_by(goal => goal.frame)
-  keys = goals.map(goal => Keyframe {
-    frame: goal.frame,
-    gone: pixel_count(goal.amount, area, unprotected),
-  })
+  keys =
+    goals.map(goal => Keyframe { frame: goal.frame, gone: pixel_count(goal.amount, area, tally) })
 
   Schedule(scene.frames, area, keys) catch bad {
     fail Mistake { line: goals[bad.index].line, message: bad.fault.message }

@@ -19,7 +19,12 @@ pub data Goal { line: Int, frame: Frame, amount: Amount }
 
 pub type FourPlaces = Decimal(4)
 pub type Percent = FourPlaces where 0 <= it <= 100
-pub type Amount = percent(Percent) | pixels(schedule.PixelCount) | unprotected
+
+pub type Amount =
+  | percent(Percent)
+  | pixels(schedule.PixelCount)
+  | unprotected
+  | share(Percent, number: Size)  // All that goes before that protected shape, and this much of it.
 
 // Something that's wrong with a scene. It has no line if it's about the scene as a whole.
 pub data Mistake { line: Int?, message: Text }
@@ -29,6 +34,7 @@ pub fn parse(text: Str) -> Scene {
   var material: Material? = none, grain_size: Length? = none
   var starts = List<Mark>(), barriers = List<Mark>(), protected = List<Mark>(), goals = List<Goal>()
   var numbers = Map<Text, Size>()  // Where each named shape is in `protected`.
+  var shares = List<NamedShare>()
   for index, line in text.trim_prefix("\u{feff}").lines() {
     var words = Words { line: index + 1, list: line.cut('#').0.words().list() }
     instruction = words.next() else continue
@@ -55,12 +61,28 @@ pub fn parse(text: Str) -> Scene {
 
         protected.push(Mark { ..words.mark(), name })
       }
-      "at" =>
-        goals.push(Goal { line: words.line, frame: words.frame("a frame"), amount: words.amount() })
+      "at" => {
+        goal = Goal { line: words.line, frame: words.frame("a frame"), amount: words.amount() }
+        if words.skip("of") {
+          :percent(percent) =
+            goal.amount else fail words.mistake("only a percentage may come before 'of'")
+          name = words.next() else fail words.expected("a protected shape's name")
+          shares.push(NamedShare { index: goals.size, percent, name })
+        }
+
+        goals.push(goal)
+      }
       else => fail words.expected("size, frames, grain, seed, start, barrier, protect or at")
     }
 
     if words.next() is not none { fail words.expected("the end of the line") }
+  }
+
+  for share in shares {
+    edit goal = goals[share.index]
+    number = numbers.get(share.name)
+      else fail Mistake { line: goal.line, message: "no protected shape is named '{share.name}'" }
+    goal.amount = :share(share.percent, number)
   }
 
   size = canvas else fail missing("size")
@@ -80,6 +102,9 @@ pub fn parse(text: Str) -> Scene {
   }
 }
 
+// The amount of the goal at `index`. Its name is looked up last, since its shape may come after it.
+data NamedShare { index: Size, percent: Percent, name: Text }
+
 // By default, this many grains fit along the picture's longer side.
 const grains_across = 8
 
@@ -93,6 +118,13 @@ type Words { line: Int, list: List<Str>, taken: Size = 0 }
 fn Words.next(edit self) -> Text? {
   @taken += 1
   @list.get(@taken - 1)
+}
+
+// Takes the next word only if it's this one.
+fn Words.skip(edit self, word: Str) -> Bool {
+  is_next = @list.get(@taken) == word
+  if is_next { @taken += 1 }
+  is_next
 }
 
 fn Words.is_done(self) -> Bool { @taken >= @list.size }

@@ -92,6 +92,30 @@ test "each kind of amount is read" {
   expect goals.map(goal => goal.amount) == [:percent(12.5), :pixels(700), :unprotected]
 }
 
+test "an amount may name a shape that's before it or after it" {
+  goals = parse(
+    minimal + """
+      at 4 0% of eyes
+      protect point 0 0
+      protect face: point 1 2
+      at 2 5%
+      at 3 12.5% of face  # her cheek
+      protect eyes: point 3 4
+      """
+  ).goals
+  expect goals.map(goal => goal.amount) == [:share(0, 2), :percent(5), :share(12.5, 1)]
+}
+
+test "timing needs a percentage and one known name" {
+  expect complaint("at 2 {each("5px", "unprotected")} of face\nprotect face: point 1 2")
+    == "only a percentage may come before 'of'"
+  expect complaint("at 2 101% of face\nprotect face: point 1 2").ends_with("but found '101%'")
+  expect complaint("at 2 5% of") == "expected a protected shape's name, but the line ended"
+  expect complaint("at 2 5% of her face") == "expected the end of the line, but found 'face'"
+  expect complaint("at 2 5% of Face\nprotect face: point 1 2")
+    == "no protected shape is named 'Face'"
+}
+
 test "an amount needs a unit, and is never rounded to fit" {
   word = each("5", "101%", "-1%", "1.00001%", "%", "-1px", "1.5px", "99999999999999999999px")
   expect complaint("at 2 {word}").ends_with("or unprotected, but found '{word}'")
@@ -109,6 +133,6 @@ test "a mistake says what was expected" {
 }
 
 test "no line makes the reader panic" (words: List<Text>) {
-  opening = each("", "at 1", "grain", "start line", "protect ring", "protect")
+  opening = each("", "at 1", "at 1 5% of", "grain", "start line", "protect ring", "protect")
   _ = parse("{minimal}{opening} {words.join(" ")}") catch _ { return }
 }

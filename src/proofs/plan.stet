@@ -16,6 +16,16 @@ spec fn protects_first(zones: [Zone], scene: Scene, count: Int) -> Bool {
     }
 }
 
+// Whether the tally has the counts that the scene's protected shapes call for.
+spec fn tallies(tally: Tally, scene: Scene) -> Bool {
+  tally.before.size == scene.protected.size + 1
+    and tally.before[0] == meaning.unprotected_count(scene)
+    and every number in 0..scene.protected.size {
+      tally.before[number] == meaning.count_before(scene, number)
+        and tally.before[number + 1] - tally.before[number] == meaning.own_count(scene, number)
+    }
+}
+
 spec fn maps_barriers(is_barrier: [Bool], scene: Scene) -> Bool {
   is_barrier.size == scene.canvas.area()
     and every pixel, is_marked in is_barrier { is_marked == meaning.is_barrier(scene, pixel) }
