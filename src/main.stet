@@ -2,10 +2,11 @@
 import cli
 import io
 import system
+import ./netpbm
 import ./output
 import ./plan { Plan }
 import ./report
-import ./scene { Mistake }
+import ./scene { Mistake, Scene }
 
 // Makes the masks for a dissolve: master.ppm, and frame_00001.ppm onward.
 data Options {
@@ -23,12 +24,22 @@ claim before output.save(dissolve, canvas, _) {
   last scene.parse returned described
     and canvas == described.canvas
     and last Plan.new(asked) returned planned
-    and asked == described
+    and asked == Scene { ..described, mattes: asked.mattes }
     and dissolve == planned.dissolve
 }
 
+// The editor's mattes may be anywhere, and they're only read.
+fn matte_path(scene_file: cli.File, file: Str) -> Path {
+  if file.starts_with("/") { return system.any_path(file) }
+  system.any_path("{scene_file.setting().parent_folder()}/{file}")
+}
+
 fn run(options: Options) {
-  described = scene.parse(io.read_text(options.scene.path()))
+  var described = scene.parse(io.read_text(options.scene.path()))
+  for file in described.matte_files() {
+    described.mattes[file] = netpbm.read_matte(matte_path(options.scene, file))
+  }
+
   planned = Plan(described)
   output.save(planned.dissolve, described.canvas, options.folder.path())
   io.write_stdout(report.describe(described, planned))
@@ -37,6 +48,10 @@ fn run(options: Options) {
 fn report_mistake(file: cli.File, mistake: Mistake) -> u8 {
   place = if mistake.line is some(line) { "{file.text()}:{line}" } else { "{file.text()}" }
   io.report(1, "dissolve: {system.unquoted_line("{place}: {mistake.message}")}")
+}
+
+fn report_bad_matte(bad: netpbm.BadMatte) -> u8 {
+  io.report(2, "dissolve: {system.unquoted_line("\"{bad.path}\" {bad.flaw.message}")}")
 }
 
 fn report_other_file(path: Str) -> u8 {
@@ -49,6 +64,7 @@ fn main() -> u8 {
   run(options) catch failure {
     return match failure {
       Mistake(mistake) => report_mistake(options.scene, mistake)
+      netpbm.BadMatte(bad) => report_bad_matte(bad)
       output.NotAMask(other) => report_other_file(other.path)
       io.Error(e) => io.report(2, "dissolve: {e}")
     }

@@ -3,8 +3,11 @@
 import ./scene { Amount, Mark, Percent, Scene }
 
 pub spec fn covers(scene: Scene, mark: Mark, pixel: Int) -> Bool {
-  0 <= pixel < scene.canvas.area()
-    and mark.shape.covers(pixel % scene.canvas.width, pixel / scene.canvas.width)
+  (x, y) = (pixel % scene.canvas.width, pixel / scene.canvas.width)
+  0 <= pixel < scene.canvas.area() and match mark.figure {
+    :drawn(shape) => shape.covers(x, y)
+    :matte(file) => scene.mattes.get(file) is some(matte) and matte.covers(scene.canvas, x, y)
+  }
 }
 
 // Whether this is the last of the protected shapes that cover the pixel.

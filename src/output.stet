@@ -32,15 +32,15 @@ spec fn is_known_mask(folder: Path, path: Path) -> Bool {
   }
 }
 
-// Lists the masks alphabetically, which puts the master last. It fails at the first thing that has
-// a mask's name but isn't one.
-fn earlier_masks(folder: Path) -> List<Path> {
+// Lists the masks' names alphabetically, which puts the master last. It fails at the first thing
+// that has a mask's name but isn't one.
+fn earlier_masks(folder: Path) -> List<Text> {
   claim never uses files except [files.read]
   claim if succeeds {
-    every path in result { is_known_mask(folder, path) }
+    every name in result { is_known_mask(folder, path_in(folder, name)) }
   }
 
-  var masks = List<Path>()
+  var masks = List<Text>()
 
   // On a disk that ignores case, Master.ppm is in the way of master.ppm.
   for name in io.list_names(folder).map(listed => listed.lower_ascii()).sorted() {
@@ -51,7 +51,7 @@ fn earlier_masks(folder: Path) -> List<Path> {
       fail NotAMask { path: path.display() }
     }
 
-    masks.push(path)
+    masks.push(name)
   }
 
   masks
@@ -78,7 +78,7 @@ pub fn save(dissolve: Dissolve, canvas: Canvas, folder: Path) {
   _lock = io.lock("{folder}/")
   earlier = earlier_masks(folder)
   io.sync(folder)  // A run that was killed may have removed the master, but not yet for good.
-  for path in reverse earlier { io.remove(path) }
+  for name in reverse earlier { io.remove(path_in(folder, name)) }
   for frame in 1..=dissolve.schedule.frames() {
     io.save_new(
       path_in(folder, frame_name(frame)),

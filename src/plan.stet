@@ -172,10 +172,15 @@ fn pixels_of(mark: Mark, scene: Scene) -> List<Pixel> {
 
   claim succeeds == meaning.is_on_picture(scene, mark)
 
-  pixels = mark.shape.pixels(scene.canvas)
-  if pixels.is_empty() {
-    fail Mistake { line: mark.line, message: "that shape is off the picture" }
+  (pixels, if_empty) = match mark.figure {
+    :drawn(shape) => (shape.pixels(scene.canvas), "that shape is off the picture")
+    :matte(file) => {
+      matte = scene.mattes.get(file) else panic("a scene's mattes are read before it's planned")
+      (matte.pixels(scene.canvas), "that matte has nothing painted")
+    }
   }
+
+  if pixels.is_empty() { fail Mistake { line: mark.line, message: if_empty } }
 
   pixels
 }

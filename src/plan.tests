@@ -1,4 +1,5 @@
 import ./grain
+import ./matte { Matte }
 import ./report
 
 // Shows a frame of a scene that's one row high, with a dot for each pixel that's gone.
@@ -235,6 +236,34 @@ test "any scene keeps the rules, from its text to its masks" (
       if tier < last_begun or (is_sealed and frame >= 6) { expect mask[pixel] }
     }
   }
+}
+
+// A matte of the patch for the picture that's 9 by 8, at `scale` times that size.
+fn Patch.matte(self, scale: Int) -> Matte {
+  width = 9 * scale
+  is_painted =
+    List.filled_by(width * 8 * scale, at => @covers(at / width / scale * 9 + at % width / scale))
+  Matte { width, height: 8 * scale, is_painted }
+}
+
+// The masks, or what's wrong with the scene.
+fn outcome_of(described: Scene) -> Text {
+  planned = Plan(described) catch mistake { return "{mistake.line else 0}: {mistake.message}" }
+  "{planned.dissolve.master()} {report.describe(described, planned)}"
+}
+
+test "a matte does just what the same drawn shape does" (patches: [Patch; 4]) {
+  roles = ["start", "barrier", "protect face:", "protect"]
+  var drawn = "size 9 8\nframes 4\nat 3 50% of face\n"
+  var painted = copy drawn
+  var mattes = Map<Text, Matte>()
+  for i, patch in patches {
+    drawn.add("{roles[i]} {patch.text()}\n")
+    painted.add("{roles[i]} matte {i}.pgm\n")
+    mattes["{i}.pgm"] = patch.matte(i + 1)
+  }
+
+  expect outcome_of(Scene { ..scene.parse(painted), mattes }) == outcome_of(scene.parse(drawn))
 }
 
 type Third = Int where 0 <= it <= 2

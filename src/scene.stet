@@ -1,5 +1,6 @@
 // Reads a scene file, which has one instruction on each line. README.md describes them.
 import ./grain { Grain, Material }
+import ./matte { Matte }
 import ./schedule { Frame, max_frames }
 import ./shapes { Canvas, Coordinate, Length, Point, Shape, Side, max_coordinate, max_side }
 
@@ -11,11 +12,14 @@ pub data Scene {
   barriers: List<Mark>,
   protected: List<Mark>,
   goals: List<Goal>,
+  mattes: Map<Text, Matte> = Map(),  // The picture for each of `matte_files`, once it's been read.
 }
 
 // Each of these keeps its line's number, for messages. Only a protected shape may have a name.
-pub data Mark { line: Int, name: Text? = none, shape: Shape }
+pub data Mark { line: Int, name: Text? = none, figure: Figure }
 pub data Goal { line: Int, frame: Frame, amount: Amount }
+
+pub type Figure = drawn(Shape) | matte(file: Text)
 
 pub type FourPlaces = Decimal(4)
 pub type Percent = FourPlaces where 0 <= it <= 100
@@ -29,6 +33,16 @@ pub type Amount =
 // Something that's wrong with a scene. It has no line if it's about the scene as a whole.
 pub data Mistake { line: Int?, message: Text }
 
+// Lists each file that the scene names once, in the order of its lines.
+pub fn Scene.matte_files(self) -> List<Text> {
+  var files = Set<Text>()
+  for mark in (@starts + @barriers + @protected).sorted_by(mark => mark.line) {
+    if mark.figure is :matte(file) { _ = files.add(file) }
+  }
+
+  files.keys()
+}
+
 pub fn parse(text: Str) -> Scene {
   var canvas: Canvas? = none, frames: Frame? = none, seed: u64? = none
   var material: Material? = none, grain_size: Length? = none
@@ -36,7 +50,8 @@ pub fn parse(text: Str) -> Scene {
   var numbers = Map<Text, Size>()  // Where each named shape is in `protected`.
   var shares = List<NamedShare>()
   for index, line in text.trim_prefix("\u{feff}").lines() {
-    var words = Words { line: index + 1, list: line.cut('#').0.words().list() }
+    uncommented = line.cut('#').0
+    var words = Words { line: index + 1, text: uncommented, list: uncommented.words().list() }
     instruction = words.next() else continue
     match instruction {
       "size" if canvas is none => canvas = Canvas {
@@ -113,7 +128,7 @@ fn missing(instruction: Str) -> Mistake {
 }
 
 // The words of one line, of which `taken` have been asked for.
-type Words { line: Int, list: List<Str>, taken: Size = 0 }
+type Words { line: Int, text: Str, list: List<Str>, taken: Size = 0 }
 
 fn Words.next(edit self) -> Text? {
   @taken += 1
@@ -125,6 +140,15 @@ fn Words.skip(edit self, word: Str) -> Bool {
   is_next = @list.get(@taken) == word
   if is_next { @taken += 1 }
   is_next
+}
+
+// Takes the rest of the line, with the spaces between its words as they are.
+fn Words.rest(edit self, what: Str) -> Text {
+  var rest = @text
+  for word in @list[..@taken] { rest = rest.trim_start()[word.size..] }
+  if @next() is none { fail @expected(what) }
+  @taken = @list.size
+  rest.trim()
 }
 
 fn Words.is_done(self) -> Bool { @taken >= @list.size }
@@ -179,7 +203,11 @@ fn is_name(word: Str) -> Bool {
   word.get(0) is some('a'..='z') and word.bytes.all(byte => byte is 'a'..='z' | '0'..='9' | '-')
 }
 
-fn Words.mark(edit self) -> Mark { Mark { line: @line, shape: @shape() } }
+fn Words.mark(edit self) -> Mark { Mark { line: @line, figure: @figure() } }
+
+fn Words.figure(edit self) -> Figure {
+  if @skip("matte") { :matte(@rest("a picture's file")) } else { :drawn(@shape()) }
+}
 
 fn Words.shape(edit self) -> Shape {
   match @next() {
@@ -196,7 +224,7 @@ fn Words.shape(edit self) -> Shape {
       :line(@points(2), width)
     }
     some("polygon") => :polygon(@points(3))
-    else => fail @expected("point, rectangle, circle, ellipse, ring, line or polygon")
+    else => fail @expected("point, rectangle, circle, ellipse, ring, line, polygon or matte")
   }
 }
 

@@ -17,7 +17,7 @@ test "a scene needs only a size, frames and a start" {
     canvas: Canvas { width: 80, height: 40 },
     frames: 10,
     grain: Grain { material: :paper, size: 10, seed: 0 },
-    starts: [Mark { line: 3, shape: :rectangle(at(1, 2), 1, 1) }],
+    starts: [Mark { line: 3, figure: :drawn(:rectangle(at(1, 2), 1, 1)) }],
     barriers: [],
     protected: [],
     goals: [],
@@ -41,6 +41,13 @@ test "comments, blank lines and Windows files are read" {
   expect scene.grain == Grain { material: :paper, size: 7, seed: 9 }
 }
 
+fn shapes_in(marks: [Mark]) -> List<Shape> {
+  marks.map(mark => {
+    :drawn(shape) = mark.figure else panic("that's a matte")
+    shape
+  })
+}
+
 test "each shape is read" {
   scene = parse(
     minimal + """
@@ -52,14 +59,28 @@ test "each shape is read" {
       protect polygon 1 2 3 4 5 6
       """
   )
-  expect scene.barriers.map(mark => mark.shape)
+  expect shapes_in(scene.barriers)
     == [:line([at(0, 1), at(-2, 3), at(4, 5)], 3), :ring(at(1, 2), 3, 4)]
-  expect scene.protected.map(mark => mark.shape) == [
+  expect shapes_in(scene.protected) == [
     :ellipse(at(1, 2), 3, 3),
     :ellipse(at(1, 2), 3, 4),
     :rectangle(at(1, 2), 3, 4),
     :polygon([at(1, 2), at(3, 4), at(5, 6)]),
   ]
+}
+
+test "a matte's file is the rest of the line, up to any comment" {
+  opening = each("start matte", " barrier\tmatte", "protect matte", "protect  matte:  matte")
+  file = each("face.pgm", "her  face\t2.pgm", "matte", "a: of", "../é/x")
+  ending = each("", " \t", "\r\n", "# hers", "  # matte b.pgm")
+  expect parse("{minimal}{opening}  {file}{ending}").matte_files() == [file]
+  expect complaint(opening + ending) == "expected a picture's file, but the line ended"
+}
+
+test "each matte's file is listed once, in the order of the lines" {
+  expect parse(minimal + "protect matte c\nbarrier matte b\nstart matte c\nstart matte a")
+      .matte_files()
+    == ["c", "b", "a"]
 }
 
 test "a protected shape may have a name" {
@@ -133,6 +154,7 @@ test "a mistake says what was expected" {
 }
 
 test "no line makes the reader panic" (words: List<Text>) {
-  opening = each("", "at 1", "at 1 5% of", "grain", "start line", "protect ring", "protect")
+  opening =
+    each("", "at 1", "at 1 5% of", "grain", "start line", "protect ring", "start matte", "protect")
   _ = parse("{minimal}{opening} {words.join(" ")}") catch _ { return }
 }
