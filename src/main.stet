@@ -20,12 +20,17 @@ Options is cli.Cli { scene as "SCENE", folder as "FOLDER" }
 // files.
 claim never uses files except [files.read, output.save]
 
-claim before output.save(dissolve, canvas, _) {
+claim before output.save(dissolve, canvas, _, _) {
   last scene.parse returned described
     and canvas == described.canvas
     and last Plan.new(asked) returned planned
     and asked == Scene { ..described, mattes: asked.mattes }
     and dissolve == planned.dissolve
+}
+
+// Saving spares every matte that was read.
+claim before output.save(_, _, _, mattes) {
+  every netpbm.read_matte(path) returned _ { mattes.has(path) }
 }
 
 // The editor's mattes may be anywhere, and they're only read.
@@ -36,12 +41,15 @@ fn matte_path(scene_file: cli.File, file: Str) -> Path {
 
 fn run(options: Options) {
   var described = scene.parse(io.read_text(options.scene.path()))
+  var matte_paths = List<Path>()
   for file in described.matte_files() {
-    described.mattes[file] = netpbm.read_matte(matte_path(options.scene, file))
+    path = matte_path(options.scene, file)
+    described.mattes[file] = netpbm.read_matte(path)
+    matte_paths.push(path)
   }
 
   planned = Plan(described)
-  output.save(planned.dissolve, described.canvas, options.folder.path())
+  output.save(planned.dissolve, described.canvas, options.folder.path(), matte_paths)
   io.write_stdout(report.describe(described, planned))
 }
 
@@ -59,6 +67,11 @@ fn report_other_file(path: Str) -> u8 {
   io.report(2, "dissolve: {system.unquoted_line(problem)}: move it, or choose another folder")
 }
 
+fn report_matte_among_masks(used: output.MatteAmongMasks) -> u8 {
+  problem = "the matte \"{used.matte}\" is the mask \"{used.mask}\", which this run would remove"
+  io.report(2, "dissolve: {system.unquoted_line(problem)}: use a copy, or choose another folder")
+}
+
 fn main() -> u8 {
   options = cli.read<Options>("dissolve") catch e { return cli.report(e) }
   run(options) catch failure {
@@ -66,6 +79,7 @@ fn main() -> u8 {
       Mistake(mistake) => report_mistake(options.scene, mistake)
       netpbm.BadMatte(bad) => report_bad_matte(bad)
       output.NotAMask(other) => report_other_file(other.path)
+      output.MatteAmongMasks(used) => report_matte_among_masks(used)
       io.Error(e) => io.report(2, "dissolve: {e}")
     }
   }

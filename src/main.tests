@@ -466,3 +466,74 @@ test "a matte that can't be used is refused, and nothing changes" with scenarios
     expect on_disk() == before
   })
 }
+
+fn refusal_for_matte(matte: Str, mask: Str) -> CommandResult {
+  CommandResult {
+    exit_code: 2,
+    stderr: "dissolve: the matte \"{matte}\" is the mask \"{mask}\", which this run would remove: use a copy, or choose another folder\n",
+  }
+}
+
+test "an earlier frame can be a matte, but not for a run that would remove it" with scenarios {
+  with_tool(() => {
+    write_dream()
+    expect run_command("shot/dream.scene masks").exit_code == 0
+    write_file(
+      "shot/again.scene",
+      "size 8 4\nframes 4\nstart point 7 3\nprotect matte ../masks/frame_00002.ppm\nat 2 unprotected\n",
+    )
+
+    before = on_disk()
+    expect run_command("shot/again.scene masks")
+      == refusal_for_matte("shot/../masks/frame_00002.ppm", "masks/frame_00002.ppm")
+    expect on_disk() == before
+    expect run_command("shot/again.scene elsewhere") == CommandResult {
+      stdout: """
+        frame    removed       gone
+            1          9          9
+            2         10         19
+            3          6         25
+            4          7         32
+        protected shape on line 4: frames 3 to 4
+
+        """,
+    }
+  })
+}
+
+// The scene's first matte is a copy of a mask, in the same folder.
+fn write_scene_with_copy(lines: Str) {
+  write_file("masks/copy.ppm", read_file_bytes("masks/frame_00002.ppm") else panic("it was saved"))
+  write_file("again", "size 3 1\nframes 2\nstart point 0 0\nprotect matte masks/copy.ppm\n{lines}")
+}
+
+test "any mask is kept that's used as any kind of shape" with scenarios {
+  with_tool(() => {
+    expect run_command("three masks").exit_code == 0
+    mask = each("masks/frame_00001.ppm", "masks/frame_00002.ppm", "masks/master.ppm")
+    write_scene_with_copy("{each("start", "barrier", "protect")} matte {mask}")
+    before = on_disk()
+    expect run_command("again masks") == refusal_for_matte("./{mask}", mask)
+    expect on_disk() == before
+  })
+}
+
+test "a copy of a mask is a matte like any other, even in the folder" with scenarios {
+  with_tool(() => {
+    expect run_command("three masks").exit_code == 0
+    write_scene_with_copy("")
+    matte = read_file_bytes("masks/copy.ppm")
+    expect run_command("again masks").exit_code == 0
+    expect read_file_bytes("masks/copy.ppm") == matte
+  })
+}
+
+test "whatever fails, a mask that's used as a matte is kept" with scenarios {
+  with_tool(() => {
+    expect run_command("three masks").exit_code == 0
+    write_scene_with_copy("protect matte masks/frame_00002.ppm")
+    before = on_disk()
+    simulate(() => { expect run_command("again masks").exit_code != 0 })
+    expect on_disk() == before
+  })
+}

@@ -23,6 +23,9 @@ fn path_in(folder: Path, name: Str) -> Path { "{folder}/{name}" }
 // Something of the editor's that's in the way.
 pub data NotAMask { path: Text }
 
+// A matte that this run uses, and the earlier mask that's the same file.
+pub data MatteAmongMasks { matte: Text, mask: Text }
+
 // Whether the file has a mask's name, and what was read of it shows that it has that mask's form.
 spec fn is_known_mask(folder: Path, path: Path) -> Bool {
   any name: Text {
@@ -57,9 +60,18 @@ fn earlier_masks(folder: Path) -> List<Text> {
   masks
 }
 
+// Compares the files themselves, since many paths and links may lead to one.
+fn refuse_if_matte(mask: Path, mattes: [Path]) {
+  for matte in mattes {
+    if io.is_same_file(mask, matte) {
+      fail MatteAmongMasks { matte: matte.display(), mask: mask.display() }
+    }
+  }
+}
+
 // An earlier run's masks are removed first, since any that stayed would play as part of this
 // dissolve. The master is the first to go and the last to come, so a folder that has one is whole.
-pub fn save(dissolve: Dissolve, canvas: Canvas, folder: Path) {
+pub fn save(dissolve: Dissolve, canvas: Canvas, folder: Path, mattes: [Path]) {
   // Only masks are removed, and nothing is replaced.
   claim before io.remove(path, _) { is_known_mask(folder, path) }
   claim never uses files except [
@@ -71,12 +83,20 @@ pub fn save(dissolve: Dissolve, canvas: Canvas, folder: Path) {
     io.save_new,
   ]
 
+  // None of the run's mattes is removed.
+  claim before io.remove(path, _) {
+    every matte in mattes { io.is_same_file(path, matte) returned false }
+  }
+
   // A folder that's refused is left as it was.
-  claim if fails NotAMask(_) { io.remove never called and io.save_new never called }
+  claim if fails NotAMask(_) or fails MatteAmongMasks(_) {
+    io.remove never called and io.save_new never called
+  }
 
   io.make_folders(folder)
   _lock = io.lock("{folder}/")
   earlier = earlier_masks(folder)
+  for name in earlier { refuse_if_matte(path_in(folder, name), mattes) }
   io.sync(folder)  // A run that was killed may have removed the master, but not yet for good.
   for name in reverse earlier { io.remove(path_in(folder, name)) }
   for frame in 1..=dissolve.schedule.frames() {

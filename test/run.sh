@@ -37,3 +37,31 @@ for make in 'ln -s frame_00001.ppm' 'ln -s ../one/frame_00001.ppm' 'ln -s nowher
   rm masks/frame_00009.ppm
   diff -r masks again
 done
+
+# A mask that's used as a matte is kept, by whatever path or link it's named.
+mkdir shot
+ln -s ../masks/frame_00002.ppm shot/soft.ppm
+ln masks/frame_00002.ppm shot/hard.ppm
+ln -s ../masks shot/linked
+ln -s frame_00002.ppm masks/beside.ppm
+ln -s frame_00002.ppm again/beside.ppm
+for matte in soft.ppm hard.ppm linked/frame_00002.ppm linked/../masks/./frame_00002.ppm \
+  ../masks/beside.ppm "$PWD/masks//frame_00002.ppm"; do
+  printf 'size 8 4\nframes 2\nstart matte %s\n' "$matte" > shot/scene
+  for folder in masks shot/linked "$PWD/masks/"; do
+    code=0
+    "$PROGRAM" shot/scene "$folder" > out 2> err || code=$?
+    test "$code" -eq 2
+    test ! -s out
+    grep -qF "$(basename "$matte")\" is the mask" err
+    diff -r masks again
+  done
+
+  "$PROGRAM" shot/scene elsewhere > /dev/null
+done
+
+# A link in the folder may lead to a matte outside it.
+ln -s ../again/frame_00002.ppm masks/outside.ppm
+printf 'size 8 4\nframes 2\nstart matte masks/outside.ppm\n' > scene
+"$PROGRAM" scene masks > /dev/null
+diff -r -x outside.ppm -x beside.ppm masks elsewhere
