@@ -28,6 +28,13 @@ claim before output.save(dissolve, canvas, _, _) {
     and dissolve == planned.dissolve
 }
 
+// The plan's mattes are the pictures that were read.
+claim before Plan.new(asked) {
+  every _, matte in asked.mattes {
+    any netpbm.read_matte(_) returned found { found == matte }
+  }
+}
+
 // Saving spares every matte that was read.
 claim before output.save(_, _, _, mattes) {
   every netpbm.read_matte(path) returned _ { mattes.has(path) }

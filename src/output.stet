@@ -62,7 +62,13 @@ fn earlier_masks(folder: Path) -> List<Text> {
 
 // Compares the files themselves, since many paths and links may lead to one.
 fn refuse_if_matte(mask: Path, mattes: [Path]) {
-  for matte in mattes {
+  claim if succeeds {
+    every matte in mattes { io.is_same_file(mask, matte) returned false }
+  }
+
+  for done, matte in mattes {
+    invariant every other in mattes[..done] { io.is_same_file(mask, other) returned false }
+
     if io.is_same_file(mask, matte) {
       fail MatteAmongMasks { matte: matte.display(), mask: mask.display() }
     }
@@ -96,7 +102,16 @@ pub fn save(dissolve: Dissolve, canvas: Canvas, folder: Path, mattes: [Path]) {
   io.make_folders(folder)
   _lock = io.lock("{folder}/")
   earlier = earlier_masks(folder)
-  for name in earlier { refuse_if_matte(path_in(folder, name), mattes) }
+  for done, name in earlier {
+    invariant every checked in earlier[..done] {
+      every matte in mattes {
+        io.is_same_file(path_in(folder, checked), matte) returned false
+      }
+    }
+
+    refuse_if_matte(path_in(folder, name), mattes)
+  }
+
   io.sync(folder)  // A run that was killed may have removed the master, but not yet for good.
   for name in reverse earlier { io.remove(path_in(folder, name)) }
   for frame in 1..=dissolve.schedule.frames() {

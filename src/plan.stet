@@ -99,7 +99,8 @@ pub fn Plan.new(scene: Scene) -> Plan uses nothing {
   claim if succeeds { result.dissolve.schedule.frames() == scene.frames }
   claim if succeeds {
     every goal in scene.goals {
-      result.dissolve.schedule.gone[goal.frame] == meaning.pixels_in(scene, goal.amount)
+      goal.frame <= scene.frames
+        and result.dissolve.schedule.gone[goal.frame] == meaning.pixels_in(scene, goal.amount)
     }
   }
 
@@ -111,7 +112,9 @@ pub fn Plan.new(scene: Scene) -> Plan uses nothing {
 
   // Most of a scene's mistakes are found before the slow work starts.
   var zones = protected_zones(scene)
-  timing = schedule_for(scene, Tally(zones, scene.protected.size))
+  tally = Tally(zones, scene.protected.size)
+  proof tallies_the_scene(tally, zones, scene)
+  timing = schedule_for(scene, tally)
   arrivals = arrivals_for(scene, zones)
   mark_sealed(edit zones, arrivals)
   proof finds_what_is_sealed(arrivals, scene)
@@ -280,11 +283,26 @@ fn terrain_for(
 data Tally { before: List<PixelCount> } where before.size > 0
 
 fn Tally.new(zones: [Zone], shapes: Size) -> Tally {
+  claim result.before.size == shapes + 1
+  claim every number, count in result.before {
+    count == zones.count(zone => tier_of(zone) <= number)
+  }
+
   var counts = List.filled(shapes + 1, 0)
-  for zone in zones { counts[tier_of(zone)] += 1 }
+  for done, zone in zones {
+    invariant every tier, count in counts {
+      count == zones[..done].count(other => tier_of(other) == tier)
+    }
+
+    counts[tier_of(zone)] += 1
+  }
 
   var before = List<PixelCount>(), total = 0
-  for count in counts {
+  for tier, count in counts {
+    invariant before.size == tier and total == zones.count(zone => tier_of(zone) <= tier - 1)
+    invariant every number, sum in before { sum == zones.count(zone => tier_of(zone) <= number) }
+
+    proof tiers_add_up(zones, tier)
     total += count
     before.push(total)
   }
@@ -302,17 +320,17 @@ fn Tally.own(self, number: Size) -> PixelCount { @before[number + 1] - @before[n
 // A percentage is rounded to the nearest pixel, and a half is rounded up.
 fn part_of(whole: PixelCount, percent: Percent) -> PixelCount {
   claim 2 * (1_000_000 * result - whole * percent.units).abs() <= 1_000_000
+  claim result == meaning.percent_of(whole, percent)
 
   (whole * percent.units + 500_000) / 1_000_000
 }
 
-fn pixel_count(amount: Amount, area: PixelCount, tally: Tally) -> PixelCount {
-  claim if amount is :percent(percent) { result == part_of(area, percent) }
-  claim if amount is :pixels(count) { result == count }
-  claim if amount is :unprotected { result == tally.before[0] }
+fn pixel_count(amount: Amount, scene: Scene, tally: Tally) -> PixelCount {
+  proved require tallies(tally, scene)
+  claim result == meaning.pixels_in(scene, amount)
 
   match amount {
-    :percent(percent) => part_of(area, percent)
+    :percent(percent) => part_of(scene.canvas.area(), percent)
     :pixels(count) => count
     :unprotected => tally.before[0]
     :share(percent, number) => tally.before[number] + part_of(tally.own(number), percent)
@@ -342,12 +360,11 @@ fn schedule_for(scene: Scene, tally: Tally) -> Schedule {
     }
   }
 
-  area = scene.canvas.area()
   goals = scene.goals.sorted_by(goal => goal.frame)
   keys =
-    goals.map(goal => Keyframe { frame: goal.frame, gone: pixel_count(goal.amount, area, tally) })
+    goals.map(goal => Keyframe { frame: goal.frame, gone: pixel_count(goal.amount, scene, tally) })
 
-  Schedule(scene.frames, area, keys) catch bad {
+  Schedule(scene.frames, scene.canvas.area(), keys) catch bad {
     fail Mistake { line: goals[bad.index].line, message: bad.fault.message }
   }
 }

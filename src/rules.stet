@@ -1,9 +1,11 @@
 // The rules that the editor relies on, stated from her scene to the frames' masks.
+part proofs/rules
+
 import ./masks
 import ./meaning
 import ./plan { Plan }
 import ./ranking { Zone, must_precede }
-import ./scene { Goal, Scene }
+import ./scene { Goal, Percent, Scene }
 import ./schedule { Frame }
 
 pub proof fn frames_meet_their_amounts(scene: Scene, goal: Goal) {
@@ -83,6 +85,43 @@ proof fn compares_counts(mask: [Bool], zones: [Zone], at: Size) {
   if mask.size > 0 {
     compares_counts(mask[..mask.size - 1], zones[..mask.size - 1], at)
   }
+}
+
+// A frame that's timed by a shape has lost all that goes before that shape, exactly its share of
+// the shape's own pixels, and nothing of any later shape.
+pub proof fn timed_frames_lose_their_share(scene: Scene, goal: Goal) {
+  require scene.goals.has(goal)
+  claim if goal.amount is :share(percent, number) and Plan(scene) returns planned {
+    has_lost_share(planned.dissolve.mask(goal.frame), scene, percent, number)
+  }
+
+  if goal.amount is :share(percent, number)
+      and Plan(scene) returns planned
+      and planned.dissolve.mask(goal.frame) returns mask {
+    zones = planned.zones
+    prove every first, zone in zones {
+      every second, other in zones {
+        not must_precede(zone, other) or not mask[second] or mask[first]
+      }
+    } by {
+      if must_precede(zone, other) {
+        masks.protected_shapes_wait(planned.dissolve, zones, goal.frame, first, second)
+      }
+    }
+
+    stops_within_shape(mask, zones, scene, percent, number)
+  }
+}
+
+spec fn has_lost_share(mask: [Bool], scene: Scene, percent: Percent, number: Size) -> Bool {
+  lost = range_list(0, mask.size)
+    .count(pixel => mask[pixel] and meaning.is_protected_by(scene, pixel, number))
+  mask.size == scene.canvas.area()
+    and lost == meaning.percent_of(meaning.own_count(scene, number), percent)
+    and every pixel, is_gone in mask {
+      meaning.is_protected_by(scene, pixel, number)
+        or is_gone == meaning.goes_before(scene, pixel, number)
+    }
 }
 
 pub proof fn sealed_areas_go_before_the_final_frame(scene: Scene, pixel: Size) {
