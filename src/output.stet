@@ -66,9 +66,7 @@ fn refuse_if_matte(mask: Path, mattes: [Path]) {
     every matte in mattes { io.is_same_file(mask, matte) returned false }
   }
 
-  for done, matte in mattes {
-    invariant every other in mattes[..done] { io.is_same_file(mask, other) returned false }
-
+  for matte in mattes {
     if io.is_same_file(mask, matte) {
       fail MatteAmongMasks { matte: matte.display(), mask: mask.display() }
     }

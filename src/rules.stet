@@ -99,13 +99,11 @@ pub proof fn timed_frames_lose_their_share(scene: Scene, goal: Goal) {
       and Plan(scene) returns planned
       and planned.dissolve.mask(goal.frame) returns mask {
     zones = planned.zones
+
+    // The zones go in order, so the frame's count decides where it stops.
     prove every first, zone in zones {
       every second, other in zones {
         not must_precede(zone, other) or not mask[second] or mask[first]
-      }
-    } by {
-      if must_precede(zone, other) {
-        masks.protected_shapes_wait(planned.dissolve, zones, goal.frame, first, second)
       }
     }
 

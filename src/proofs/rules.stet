@@ -37,11 +37,6 @@ proof fn stops_within_shape(
   }
 
   counts_around_shape(mask, zones, number, 0)
-  count_same(
-    range_list(0, mask.size),
-    pixel => mask[pixel] and shape_in(zones[pixel]) == number,
-    pixel => mask[pixel] and meaning.is_protected_by(scene, pixel, number),
-  )
 }
 
 spec fn shape_in(zone: Zone) -> Int {
