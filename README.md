@@ -16,11 +16,13 @@ Earlier masks in the folder are removed, and other files are left alone. A file 
 counts as one just if it has the form that this program saves under that name, at any size: the same
 form of header, exactly that many pixels, and every pixel pure black or white in a frame, or gray in
 the master. **Your own pictures in just that form can't be told from masks,** and are removed too.
-If anything else has a mask's name, the run names the first such file and changes nothing.
+If anything else has a mask's name, the run names the first such file and changes nothing. It's also
+refused if one of the masks is a matte that the scene uses, by whatever path or link.
 
 The master is saved last, so a folder that has one is complete. The exit code is 1 for a mistake in
 the scene, which comes before any trouble with the folder. It's 2 for a mistake in the command line,
-or for a file that's in the way or can't be read or saved.
+or for a file that's in the way or can't be read or saved, which includes a matte that's missing or
+damaged. A badly worded scene comes before that too.
 
 ## Scenes
 
@@ -35,15 +37,15 @@ a `start`. The last four instructions may be repeated.
 | `seed N` | Picks another pattern of the same grain. |
 | `start SHAPE` | The front begins here. |
 | `barrier SHAPE` | The front has to go around this. What it seals off goes late, but before the final frame. |
-| `protect SHAPE` | This goes after everything else. The first one that you give is the first to go. |
-| `at FRAME AMOUNT` | How much is gone in all in this frame: `12.5%`, `5000px`, or `unprotected` for everything but the protected shapes. The pace is even in between. |
+| `protect [NAME:] SHAPE` | This goes after everything else. The first one that you give is the first to go. |
+| `at FRAME AMOUNT` | How much is gone in all in this frame: `12.5%`, `5000px`, `unprotected` for everything but the protected shapes, or `50% of NAME` (below). The pace is even in between. |
 
 Shapes are in whole pixels, from 0 0 at the top left, and may reach past the picture's edge:
 
     point X Y                     ellipse X Y RADIUS_ACROSS RADIUS_DOWN
     circle X Y RADIUS             rectangle LEFT TOP WIDTH HEIGHT
     ring X Y RADIUS WIDTH         line WIDTH X Y X Y ...
-    polygon X Y X Y X Y ...
+    polygon X Y X Y X Y ...       matte FILE
 
 A sealed area is gone in the frame before the final one. If the schedule doesn't clear everything
 unprotected by then, the area is rushed: it goes early, and some of the open picture hangs until the
@@ -53,15 +55,57 @@ If that frame already has an `at`, replace it.
 Barriers that touch are one barrier. So a block on the back of a wall is eaten through the wall,
 ahead of the area around it. To prevent that, leave a gap between them. One pixel is enough.
 
+### Mattes
+
+`matte FILE` is a shape that you've painted. FILE is the rest of the line, up to any comment, and a
+relative one is found from the scene's folder. It's a PGM or PPM picture, plain or binary (P2, P3,
+P5 or P6), with a maximum from 1 to 65535. A frame from an earlier run will do.
+
+A pixel is painted if its gray, or the mean of its red, green and blue, is more than half the
+maximum. A matte with nothing painted is a mistake in the scene.
+
+A matte of any size is stretched to fill the picture. It covers each pixel that your paint then
+overlaps, however little, but not one that it only touches. So one 4K matte serves your drafts too,
+and a thin wall still seals in them.
+
+### Names and timing
+
+A protected shape may have a name, which the report shows. A name is a letter from a to z, then any
+such letters, digits and hyphens. `at FRAME PERCENT of NAME` is all that goes before that shape,
+plus that percentage of its own pixels, which are those that no later shape shares. The line may
+come before the shape's. A shape with no pixels of its own can't be timed.
+
+examples/painted.scene has a matte and named timing:
+
+    protect face: matte her face.pgm
+    protect eye: ellipse 565 245 26 10
+
+    at 26 unprotected                     # only her face is left
+    at 30 0% of face                      # and it holds for a moment
+    at 40 100% of face                    # only her eye is left
+    at 44 0% of eye                       # and it holds until here
+
+Its report ends:
+
+    protected shape face on line 9: frames 31 to 40
+    protected shape eye on line 10: frames 45 to 48
+
+## Time and memory
+
 On four cores, 96 frames of 1920 by 1080 take about 3 seconds, and 48 of 3840 by 2160 about 13.
 Replacing as many earlier masks adds about a second, since each is read first. A run needs some 20
 to 35 bytes of memory for each pixel.
 
+Reading and stretching a 4K matte takes under a second, and it keeps a byte for each of its pixels.
+A very large start slows the front, whether it's painted or drawn. At 4K, one that covers half the
+picture adds about 3 seconds, and one that covers it all, or is speckled all over it, 8 to 14.
+
 ## What's proved, and what's tested
 
-The proofs of the masks begin with the scene as it was read, and end in memory. They cover every
-run that finishes. The main ones are in src/rules.stet, src/masks.stet and `Plan.new`, and
-src/meaning.stet defines their terms. Those about your files are on `save` in src/output.stet.
+The proofs of the masks begin with the scene and its mattes as they were read, and end in memory.
+They cover every run that finishes. The main ones are in src/rules.stet, src/masks.stet and
+`Plan.new`, and src/meaning.stet defines their terms. Those about your files are on `save` in
+src/output.stet.
 
 Proved, for any scene that's accepted:
 
@@ -70,6 +114,8 @@ Proved, for any scene that's accepted:
 - A pixel that's gone never returns.
 - Once a protected shape has lost a pixel, all that's left is in that shape or a later one. A frame
   that's `at` the amount `unprotected` shows the protected shapes whole, and nothing else.
+- A frame that's timed by a shape has lost all that goes before that shape, exactly that share of
+  its own pixels, and nothing of any later shape.
 - An unprotected pixel is treated as sealed off just if every way to it from a start has to come out
   of a barrier. Each such pixel is gone in the frame before the final one.
 - Each pixel that's neither sealed off nor protected is a start, or is next to one that goes sooner
@@ -81,14 +127,18 @@ Proved, for any scene that's accepted:
 Also proved:
 
 - A shape takes just the pixels of the picture that its formula covers, and lists each once.
+- A matte takes just the pixels that its paint overlaps, at any size, and the rules above hold for
+  it as for any shape.
 - The open picture, the sealed areas and each protected shape are each ranked in the order that the
   front reached their pixels.
-- A scene that has been read is only refused for a shape that's off the picture, a start that's
-  under a barrier, amounts that can't be met, or more sealed pixels than go before the final frame.
+- A scene that has been read is only refused for a shape that covers none of the picture, a start
+  that's under a barrier, amounts that can't be met, timing a shape with no pixels of its own, or
+  more sealed pixels than go before the final frame.
 - Saving doesn't begin until the scene is accepted, and nothing else changes a file.
 - Apart from a run's own hidden, unfinished files, a file is only removed if it had a mask's form
-  when it was read, and none is replaced. A run that's refused for a file in the way has removed
-  and saved nothing.
+  when it was read, and none is replaced.
+- A mask is only removed once the system has said that it isn't the same file as any matte that was
+  read. A run that's refused for that, or for a file in the way, has removed and saved nothing.
 - Making the plan uses no clock, system randomness or other outside input.
 
 Only tested:
@@ -105,6 +155,9 @@ Only tested:
 - Reading the scene, the even pace between amounts, that mistakes are refused and with what message,
   and the printed report, including its warning of a rushed sealed area and that the suggestion
   cures it.
+- Which shape a name stands for, finding a matte's file, and reading which of its pixels are
+  painted. A script also checks a 4K matte at four sizes, and that a mask that's used as a matte is
+  recognized through symbolic and hard links.
 - Which names are masks' names, how a header is spelled, that earlier masks are always recognized,
   and that anything else with such a name is refused, the first in alphabetical order.
 - That the same scene gives the same files, on one core or several.
