@@ -51,8 +51,8 @@ None.
 - A line or a ring covers the pixels within half its width, and a polygon includes its outline and
   is filled by the even-odd rule.
 - Coordinates and lengths are at most a million in size.
-- A name's colon comes right after it, and is followed by a space. Any well-formed name will do, even
-  `matte` or `unprotected`.
+- A name's colon comes right after it, and is followed by a space. Any well-formed name will do,
+  even `matte` or `unprotected`.
 - Mistakes in the wording come first, and a bad, repeated or unknown name is one. Then comes the
   first matte that can't be read, then the scene's other mistakes, and then trouble with the folder.
 - If the scene is reached by a link, its mattes are found from the link's folder.

@@ -1,5 +1,5 @@
 #!/usr/bin/env python3
-"""Runs the built program on a 4K matte at several sizes, and on the sample scene that has a matte."""
+"""Runs the built program on a 4K matte at several sizes, and on the painted sample."""
 import os
 import random
 import subprocess
