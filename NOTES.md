@@ -1,7 +1,10 @@
 # Notes
 
 ## Open questions
-None.
+- Where does a shape go in the order if another `protect` line comes between its parts? The ticket
+  doesn't say. For now its first line decides, so adding a part never moves a shape. With `eyes`,
+  `face` and `eyes` again, both eyes go before the face, and the face takes the pixels that it
+  shares with either.
 
 ## Rules that must always hold
 1. Each frame has lost exactly as many pixels as I scheduled, and the final frame has lost them all.
@@ -19,6 +22,8 @@ None.
 11. A matte covers every pixel that my paint overlaps, and no other, at any size.
 12. A frame that's timed by a name has lost all that goes before that shape, exactly that share of
     its own pixels, and nothing of any later shape.
+13. The `protect` lines that share a name are one shape, which makes the same masks as one matte of
+    just their pixels would. Lines without a name are never joined.
 
 ## Other rules
 - The picture is whole just before frame 1, so frame 1 has already lost some, unless `at 1 0%` says
@@ -53,8 +58,10 @@ None.
 - Coordinates and lengths are at most a million in size.
 - A name's colon comes right after it, and is followed by a space. Any well-formed name will do,
   even `matte` or `unprotected`.
-- Mistakes in the wording come first, and a bad, repeated or unknown name is one. Then comes the
-  first matte that can't be read, then the scene's other mistakes, and then trouble with the folder.
+- Mistakes in the wording come first, and a bad or unknown name is one. Then comes the first matte
+  that can't be read, then the scene's other mistakes, and then trouble with the folder.
+- Each part of a shape has to cover some of the picture. If several `protect` lines don't, the first
+  is named, whichever shape it's in.
 - If the scene is reached by a link, its mattes are found from the link's folder.
 - Whatever follows a matte's last pixel is ignored, such as a second picture. A plain matte may have
   comments among its pixels too. One with no width or height isn't a picture.
