@@ -1,6 +1,6 @@
 // What a scene asks of each pixel, in terms that only claims use. Keep it apart from the code
 // in plan.stet that it judges, so that one slip can't change both.
-import ./scene { Amount, Mark, Percent, Scene }
+import ./scene { Amount, Mark, Percent, ProtectedShape, Scene }
 
 pub spec fn covers(scene: Scene, mark: Mark, pixel: Int) -> Bool {
   (x, y) = (pixel % scene.canvas.width, pixel / scene.canvas.width)
@@ -10,17 +10,21 @@ pub spec fn covers(scene: Scene, mark: Mark, pixel: Int) -> Bool {
   }
 }
 
+pub spec fn is_in_shape(scene: Scene, shape: ProtectedShape, pixel: Int) -> Bool {
+  any mark in shape.parts { covers(scene, mark, pixel) }
+}
+
 // Whether this is the last of the protected shapes that cover the pixel.
 pub spec fn is_protected_by(scene: Scene, pixel: Int, number: Int) -> Bool {
   0 <= number < scene.protected.size
-    and covers(scene, scene.protected[number], pixel)
+    and is_in_shape(scene, scene.protected[number], pixel)
     and every later in number + 1..scene.protected.size {
-      not covers(scene, scene.protected[later], pixel)
+      not is_in_shape(scene, scene.protected[later], pixel)
     }
 }
 
 pub spec fn is_protected(scene: Scene, pixel: Int) -> Bool {
-  any mark in scene.protected { covers(scene, mark, pixel) }
+  any shape in scene.protected { is_in_shape(scene, shape, pixel) }
 }
 
 pub spec fn unprotected_count(scene: Scene) -> Int {
@@ -29,7 +33,9 @@ pub spec fn unprotected_count(scene: Scene) -> Int {
 
 // Whether the pixel is in neither this protected shape nor a later one.
 pub spec fn goes_before(scene: Scene, pixel: Int, number: Size) -> Bool {
-  every later in number..scene.protected.size { not covers(scene, scene.protected[later], pixel) }
+  every later in number..scene.protected.size {
+    not is_in_shape(scene, scene.protected[later], pixel)
+  }
 }
 
 pub spec fn count_before(scene: Scene, number: Size) -> Int {
@@ -94,10 +100,11 @@ pub spec fn sealed_count(scene: Scene) -> Int {
     .count(pixel => is_sealed_off(scene, pixel) and not is_protected(scene, pixel))
 }
 
-// Whether every shape is on the picture, and no start is wholly under barriers.
+// Whether every shape and each of its parts is on the picture, and no start is wholly under
+// barriers.
 pub spec fn has_usable_marks(scene: Scene) -> Bool {
   scene.barriers.all(mark => is_on_picture(scene, mark))
-    and scene.protected.all(mark => is_on_picture(scene, mark))
+    and scene.protected.all(shape => shape.parts.all(mark => is_on_picture(scene, mark)))
     and every mark in scene.starts {
       any pixel in 0..scene.canvas.area() {
         covers(scene, mark, pixel) and not is_barrier(scene, pixel)

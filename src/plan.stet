@@ -194,9 +194,27 @@ fn protected_zones(scene: Scene) -> List<Zone> {
   claim succeeds or not meaning.has_usable_marks(scene)
 
   var zones = List.filled(scene.canvas.area(), Zone.open)
-  for number, mark in scene.protected {
+  for number, shape in scene.protected {
     invariant protects_first(zones, scene, number)
 
+    protect(edit zones, shape.parts, u32(number), scene)
+  }
+
+  zones
+}
+
+// Gives every pixel of these parts to the shape that has this number.
+fn protect(edit zones: [Zone], parts: [Mark], number: u32, scene: Scene) {
+  require zones.size == scene.canvas.area()
+  claim succeeds == parts.all(mark => meaning.is_on_picture(scene, mark))
+  claim if succeeds {
+    every pixel, zone in old zones {
+      is_covered = parts.any(mark => meaning.covers(scene, mark, pixel))
+      zones[pixel] == if is_covered { :protected(number) } else { zone }
+    }
+  }
+
+  for mark in parts {
     pixels = pixels_of(mark, scene)
     spec earlier = zones
     for done, pixel in pixels {
@@ -208,11 +226,9 @@ fn protected_zones(scene: Scene) -> List<Zone> {
         }
       }
 
-      zones[pixel] = :protected(u32(number))
+      zones[pixel] = :protected(number)
     }
   }
-
-  zones
 }
 
 fn barrier_map(scene: Scene) -> List<Bool> {

@@ -1,7 +1,7 @@
 // Tells the editor what her schedule came to, so that she can adjust it.
 import ./plan { Plan, advice_for_sealed }
 import ./ranking { Zone }
-import ./scene { Scene }
+import ./scene { Mark, Scene }
 
 pub fn describe(scene: Scene, plan: Plan) -> Text {
   gone = plan.dissolve.schedule.gone
@@ -23,13 +23,18 @@ pub fn describe(scene: Scene, plan: Plan) -> Text {
     }
   }
 
-  for number, mark in scene.protected {
+  for number, shape in scene.protected {
     fate = spans.get(:protected(u32(number)))?.text() else "wholly inside later shapes"
-    name = if mark.name is some(given) { " {given}" } else { "" }
-    text.add("protected shape{name} on line {mark.line}: {fate}\n")
+    name = if shape.name is some(given) { " {given}" } else { "" }
+    text.add("protected shape{name} on {lines_of(shape.parts)}: {fate}\n")
   }
 
   text
+}
+
+fn lines_of(marks: [Mark]) -> Text {
+  numbers = marks.map(mark => "{mark.line}").join(", ")
+  if marks.size == 1 { "line {numbers}" } else { "lines {numbers}" }
 }
 
 fn padded(number: Int, width: Size) -> Text { "{number}".pad_start(width) }

@@ -30,11 +30,11 @@ pub proof fn protected_shapes_go_last(
   left: Size,
 ) {
   require frame <= scene.frames, number < scene.protected.size, left < scene.canvas.area()
-  require meaning.covers(scene, scene.protected[number], lost)
+  require meaning.is_in_shape(scene, scene.protected[number], lost)
   claim if Plan(scene) returns planned {
     mask = planned.dissolve.mask(frame)
     if mask[lost] and not mask[left] {
-      any mark in scene.protected[number..] { meaning.covers(scene, mark, left) }
+      any shape in scene.protected[number..] { meaning.is_in_shape(scene, shape, left) }
     }
   }
 

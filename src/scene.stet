@@ -10,13 +10,16 @@ pub data Scene {
   grain: Grain,
   starts: List<Mark>,
   barriers: List<Mark>,
-  protected: List<Mark>,
+  protected: List<ProtectedShape>,
   goals: List<Goal>,
   mattes: Map<Text, Matte> = Map(),  // The picture for each of `matte_files`, once it's been read.
 }
 
-// Each of these keeps its line's number, for messages. Only a protected shape may have a name.
-pub data Mark { line: Int, name: Text? = none, figure: Figure }
+// It covers every pixel that any of its parts does. They're in the order of their lines.
+pub data ProtectedShape { name: Text?, parts: List<Mark> }
+
+// Each of these keeps its line's number, for messages.
+pub data Mark { line: Int, figure: Figure }
 pub data Goal { line: Int, frame: Frame, amount: Amount }
 
 pub type Figure = drawn(Shape) | matte(file: Text)
@@ -36,7 +39,8 @@ pub data Mistake { line: Int?, message: Text }
 // Lists each file that the scene names once, in the order of its lines.
 pub fn Scene.matte_files(self) -> List<Text> {
   var files = Set<Text>()
-  for mark in (@starts + @barriers + @protected).sorted_by(mark => mark.line) {
+  marks = @starts + @barriers + @protected.flat_map(shape => shape.parts)
+  for mark in marks.sorted_by(mark => mark.line) {
     if mark.figure is :matte(file) { _ = files.add(file) }
   }
 
@@ -46,7 +50,8 @@ pub fn Scene.matte_files(self) -> List<Text> {
 pub fn parse(text: Str) -> Scene {
   var canvas: Canvas? = none, frames: Frame? = none, seed: u64? = none
   var material: Material? = none, grain_size: Length? = none
-  var starts = List<Mark>(), barriers = List<Mark>(), protected = List<Mark>(), goals = List<Goal>()
+  var starts = List<Mark>(), barriers = List<Mark>(), goals = List<Goal>()
+  var protected = List<ProtectedShape>()
   var numbers = Map<Text, Size>()  // Where each named shape is in `protected`.
   var shares = List<NamedShare>()
   for index, line in text.trim_prefix("\u{feff}").lines() {
@@ -74,7 +79,7 @@ pub fn parse(text: Str) -> Scene {
           numbers[given] = protected.size
         }
 
-        protected.push(Mark { ..words.mark(), name })
+        protected.push(ProtectedShape { name, parts: [words.mark()] })
       }
       "at" => {
         goal = Goal { line: words.line, frame: words.frame("a frame"), amount: words.amount() }

@@ -61,7 +61,7 @@ test "each shape is read" {
   )
   expect shapes_in(scene.barriers)
     == [:line([at(0, 1), at(-2, 3), at(4, 5)], 3), :ring(at(1, 2), 3, 4)]
-  expect shapes_in(scene.protected) == [
+  expect shapes_in(scene.protected.flat_map(shape => shape.parts)) == [
     :ellipse(at(1, 2), 3, 3),
     :ellipse(at(1, 2), 3, 4),
     :rectangle(at(1, 2), 3, 4),
@@ -86,7 +86,7 @@ test "each matte's file is listed once, in the order of the lines" {
 test "a protected shape may have a name" {
   name = each("a", "left-eye2", "z--", "circle", "unprotected", "of")
   expect parse(minimal + "protect {name}: point 1 2\nprotect point 1 2").protected
-      .map(mark => mark.name)
+      .map(shape => shape.name)
     == [name, none]
 }
 

@@ -9,9 +9,9 @@ spec fn protects_first(zones: [Zone], scene: Scene, count: Int) -> Bool {
       last = if zone is :protected(number) { Int(number) } else { -1 }
       zone is not :sealed
         and last < count
-        and (last < 0 or meaning.covers(scene, scene.protected[last], pixel))
+        and (last < 0 or meaning.is_in_shape(scene, scene.protected[last], pixel))
         and every later in last + 1..count {
-          not meaning.covers(scene, scene.protected[later], pixel)
+          not meaning.is_in_shape(scene, scene.protected[later], pixel)
         }
     }
 }
