@@ -61,6 +61,20 @@ test "a shape with no pixels of its own can't be timed" {
   }
 }
 
+test "the front decides which part of a shape goes first" {
+  plan = strip("protect eyes: rectangle 6 0 2 1\nprotect eyes: rectangle 2 0 2 1")
+  expect shown(plan, 7) == "...#..##.."
+  expect shown(plan, 9) == ".......#.."
+}
+
+test "a shape whose parts have another between them goes in its first line's place" {
+  plan = strip(
+    "protect eyes: point 8 0\nprotect hand: rectangle 3 0 2 1\nprotect eyes: rectangle 4 0 2 1"
+  )
+  expect shown(plan, 6) == "...###..#."
+  expect shown(plan, 8) == "...##....."
+}
+
 test "a start may be inside a protected shape" {
   expect shown(strip("protect rectangle 0 0 2 1"), 1) == "##.#######"
 }
@@ -264,6 +278,56 @@ test "a matte does just what the same drawn shape does" (patches: [Patch; 4]) {
   }
 
   expect outcome_of(Scene { ..scene.parse(painted), mattes }) == outcome_of(scene.parse(drawn))
+}
+
+// A matte of all the patches together, for the picture that's 9 by 8.
+fn matte_of_all(patches: [Patch]) -> Matte {
+  is_painted = List.filled_by(72, pixel => patches.any(patch => patch.covers(pixel)))
+  Matte { width: 9, height: 8, is_painted }
+}
+
+// The order in which the pixels go and how many in each frame, or what's wrong with the scene.
+fn masks_of(described: Scene) -> Text {
+  dissolve = (Plan(described) catch mistake { return mistake.message }).dissolve
+  "{dissolve.ranking.order} {dissolve.schedule.gone}"
+}
+
+data Part { patch: Patch, is_painted: Bool }
+type Parts = List<Part> where 1 <= it.size <= 5
+
+test "a shape in parts makes the same masks as one matte of just those pixels" (
+  material: grain.Material,
+  seed: u32,
+  wall: Small,
+  parts: Parts,
+  others: [Patch; 2],
+  percent: WholePercent,
+) {
+  opening = """
+    size 9 8
+    frames 4
+    grain {material.name} 4
+    seed {seed}
+    start point 8 3
+    barrier line 1 {wall} 0 {wall} 7
+    at 3 {percent}% of eyes
+    protect {others[0].text()}
+    """
+  var lines = List<Text>(), mattes = Map<Text, Matte>()
+  for i, piece in parts {
+    lines.push(
+      "protect eyes: {if piece.is_painted { "matte {i}.pgm" } else { piece.patch.text() }}"
+    )
+    mattes["{i}.pgm"] = piece.patch.matte(i + 1)
+  }
+
+  // The later shape may come between the parts.
+  later = "protect {others[1].text()}"
+  lines.insert(each(1, lines.size), later)
+  mattes["whole.pgm"] = matte_of_all(parts.map(piece => piece.patch))
+  in_parts = scene.parse("{opening}\n{lines.join("\n")}")
+  whole = scene.parse("{opening}\nprotect eyes: matte whole.pgm\n{later}")
+  expect masks_of(Scene { ..in_parts, mattes }) == masks_of(Scene { ..whole, mattes })
 }
 
 type Third = Int where 0 <= it <= 2

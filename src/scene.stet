@@ -10,7 +10,7 @@ pub data Scene {
   grain: Grain,
   starts: List<Mark>,
   barriers: List<Mark>,
-  protected: List<ProtectedShape>,
+  protected: List<ProtectedShape>,  // In the order of their first lines.
   goals: List<Goal>,
   mattes: Map<Text, Matte> = Map(),  // The picture for each of `matte_files`, once it's been read.
 }
@@ -74,12 +74,10 @@ pub fn parse(text: Str) -> Scene {
       "barrier" => barriers.push(words.mark())
       "protect" => {
         name = words.label()
-        if name is some(given) {
-          if numbers.has(given) { fail words.mistake("the name '{given}' is given twice") }
-          numbers[given] = protected.size
-        }
-
-        protected.push(ProtectedShape { name, parts: [words.mark()] })
+        next = protected.size
+        number = if name is some(given) { numbers.get_or_insert(given, next) } else { next }
+        if number == next { protected.push(ProtectedShape { name, parts: [] }) }
+        protected[number].parts.push(words.mark())
       }
       "at" => {
         goal = Goal { line: words.line, frame: words.frame("a frame"), amount: words.amount() }

@@ -81,6 +81,8 @@ test "each matte's file is listed once, in the order of the lines" {
   expect parse(minimal + "protect matte c\nbarrier matte b\nstart matte c\nstart matte a")
       .matte_files()
     == ["c", "b", "a"]
+  expect parse(minimal + "protect x: matte c\nprotect matte b\nprotect x: matte a").matte_files()
+    == ["c", "b", "a"]
 }
 
 test "a protected shape may have a name" {
@@ -101,10 +103,23 @@ test "a name is one word, and only goes before a protected shape" {
   expect complaint("{opening} point 1 2").starts_with("expected point, rectangle")
 }
 
-test "a name that's given twice is refused on its second line" {
-  expect parse(
-    minimal + "protect a: point 1 2\nprotect b: point 1 2\nprotect a: point 3 4"
-  ) fails Mistake { line: 6, message: "the name 'a' is given twice" }
+test "lines that share a name are one shape, in its first line's place, and no others are joined" {
+  scene = parse(
+    minimal + """
+      protect point 0 0
+      protect a: point 1 2
+      protect b: point 1 2
+      protect point 0 0
+      protect a: matte a.pgm
+      protect c: point 3 4
+      at 2 5% of a
+      at 3 5% of c
+      """
+  )
+  expect scene.protected.map(shape => shape.name) == [none, "a", "b", none, "c"]
+  expect scene.protected.map(shape => shape.parts.map(mark => mark.line))
+    == [[4], [5, 8], [6], [7], [9]]
+  expect scene.goals.map(goal => goal.amount) == [:share(5, 1), :share(5, 4)]
 }
 
 test "each kind of amount is read" {
