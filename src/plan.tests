@@ -96,6 +96,13 @@ test "a mistake names its line" {
   }
 }
 
+test "the first protect line that's off the picture is named, whichever shape it's in" {
+  (second, third) = each(("a", "a"), ("a", "b"), ("b", "a"), ("b", "b"))
+  expect strip(
+    "protect a: point 1 0\nprotect {second}: point 10 0\nprotect {third}: point 11 0"
+  ) fails Mistake { line: 5, .. }
+}
+
 test "a sealed area is gone a frame before the end" {
   expect shown(strip("barrier point 6 0"), 9) == "......#..."
 }
