@@ -14,6 +14,17 @@ pub spec fn is_in_shape(scene: Scene, shape: ProtectedShape, pixel: Int) -> Bool
   any mark in shape.parts { covers(scene, mark, pixel) }
 }
 
+// Whether the scenes' protected shapes cover the same pixels, one for one.
+pub spec fn protects_alike(scene: Scene, other: Scene) -> Bool {
+  other.canvas == scene.canvas
+    and other.protected.size == scene.protected.size
+    and every number, shape in scene.protected {
+      every pixel in 0..scene.canvas.area() {
+        is_in_shape(scene, shape, pixel) == is_in_shape(other, other.protected[number], pixel)
+      }
+    }
+}
+
 // Whether this is the last of the protected shapes that cover the pixel.
 pub spec fn is_protected_by(scene: Scene, pixel: Int, number: Int) -> Bool {
   0 <= number < scene.protected.size

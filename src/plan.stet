@@ -270,7 +270,13 @@ fn start_pixels(scene: Scene, is_barrier: [Bool]) -> List<Pixel> {
   claim succeeds or not meaning.has_usable_marks(scene)
 
   var starts = Region(scene.canvas.area())
-  for mark in scene.starts {
+  for number, mark in scene.starts {
+    invariant every pixel: Pixel {
+      starts.pixels.has(pixel)
+        == (not meaning.is_barrier(scene, pixel)
+          and scene.starts[..number].any(earlier => meaning.covers(scene, earlier, pixel)))
+    }
+
     free = pixels_of(mark, scene).filter(pixel => not is_barrier[pixel])
     if free.is_empty() {
       fail Mistake { line: mark.line, message: "that start is under a barrier" }
@@ -366,7 +372,8 @@ fn schedule_for(scene: Scene, tally: Tally) -> Schedule {
 
   claim if succeeds {
     every goal in scene.goals {
-      result.gone[goal.frame] == meaning.pixels_in(scene, goal.amount)
+      goal.frame <= scene.frames
+        and result.gone[goal.frame] == meaning.pixels_in(scene, goal.amount)
     }
   }
 
@@ -382,8 +389,12 @@ fn schedule_for(scene: Scene, tally: Tally) -> Schedule {
   }
 
   goals = scene.goals.sorted_by(goal => goal.frame)
-  keys =
-    goals.map(goal => Keyframe { frame: goal.frame, gone: pixel_count(goal.amount, scene, tally) })
+
+  // With `map` in place of this loop, the prover can't compare two scenes' schedules.
+  var keys = List<Keyframe>()
+  for goal in goals {
+    keys.push(Keyframe { frame: goal.frame, gone: pixel_count(goal.amount, scene, tally) })
+  }
 
   Schedule(scene.frames, scene.canvas.area(), keys) catch bad {
     fail Mistake { line: goals[bad.index].line, message: bad.fault.message }

@@ -331,10 +331,10 @@ test "a shape in parts makes the same masks as one matte of just those pixels" (
   // The later shape may come between the parts.
   later = "protect {others[1].text()}"
   lines.insert(each(1, lines.size), later)
-  mattes["whole.pgm"] = matte_of_all(parts.map(piece => piece.patch))
   in_parts = scene.parse("{opening}\n{lines.join("\n")}")
-  whole = scene.parse("{opening}\nprotect eyes: matte whole.pgm\n{later}")
-  expect masks_of(Scene { ..in_parts, mattes }) == masks_of(Scene { ..whole, mattes })
+  var whole = scene.parse("{opening}\nprotect eyes: matte whole.pgm\n{later}")
+  whole.mattes["whole.pgm"] = matte_of_all(parts.map(piece => piece.patch))
+  expect masks_of(Scene { ..in_parts, mattes }) == masks_of(whole)
 }
 
 type Third = Int where 0 <= it <= 2

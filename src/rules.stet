@@ -43,6 +43,17 @@ pub proof fn protected_shapes_go_last(
   }
 }
 
+// It makes no difference to the masks how a shape's pixels are given: in parts, or as one matte.
+pub proof fn parts_make_the_same_masks(scene: Scene, other: Scene) {
+  require identical(other, Scene { ..scene, protected: other.protected })
+  require meaning.protects_alike(scene, other)
+  claim if Plan(scene) returns planned and Plan(other) returns again {
+    planned.dissolve == again.dissolve
+  }
+
+  plan.zones_ignore_parts(scene, other)
+}
+
 // A frame whose amount is `unprotected` shows the protected shapes whole, and nothing else.
 pub proof fn only_protected_shapes_linger(scene: Scene, goal: Goal, pixel: Size) {
   require scene.goals.has(goal), goal.amount is :unprotected, pixel < scene.canvas.area()

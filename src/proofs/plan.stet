@@ -16,6 +16,13 @@ spec fn protects_first(zones: [Zone], scene: Scene, count: Int) -> Bool {
     }
 }
 
+pub proof fn zones_ignore_parts(scene: Scene, other: Scene) {
+  require meaning.protects_alike(scene, other)
+  claim if protected_zones(scene) returns zones and protected_zones(other) returns again {
+    zones == again
+  }
+}
+
 // Whether the tally has the counts that the scene's protected shapes call for.
 spec fn tallies(tally: Tally, scene: Scene) -> Bool {
   tally.before.size == scene.protected.size + 1
