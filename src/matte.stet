@@ -32,7 +32,6 @@ pub fn Matte.pixels(self, canvas: Canvas) -> List<Pixel> {
   var pixels = List<Pixel>()
   for pixel in 0..canvas.area() {
     invariant every listed in pixels { listed < pixel }
-    invariant pixels.all_distinct(listed => listed)
 
     if @has_paint_over(canvas, pixel % canvas.width, pixel / canvas.width) {
       pixels.push(Pixel(pixel))

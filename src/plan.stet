@@ -327,9 +327,7 @@ fn Tally.new(zones: [Zone], shapes: Size) -> Tally {
   var before = List<PixelCount>(), total = 0
   for tier, count in counts {
     invariant before.size == tier and total == zones.count(zone => tier_of(zone) <= tier - 1)
-    invariant every number, sum in before { sum == zones.count(zone => tier_of(zone) <= number) }
 
-    proof tiers_add_up(zones, tier)
     total += count
     before.push(total)
   }

@@ -63,6 +63,7 @@ proof fn counts_one_shape(zones: [Zone], scene: Scene, number: Size) {
   claim zones.count(zone => tier_of(zone) <= number) == meaning.count_before(scene, number)
   claim zones.count(zone => tier_of(zone) == number + 1) == meaning.own_count(scene, number)
 
+  // Each pair of counts is equal because the two tests agree on every pixel.
   prove every pixel, zone in zones {
     (tier_of(zone) <= number) == meaning.goes_before(scene, pixel, number)
   }
