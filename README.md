@@ -37,7 +37,7 @@ a `start`. The last four instructions may be repeated.
 | `seed N` | Picks another pattern of the same grain. |
 | `start SHAPE` | The front begins here. |
 | `barrier SHAPE` | The front has to go around this. What it seals off goes late, but before the final frame. |
-| `protect [NAME:] SHAPE` | This goes after everything else. The first one that you give is the first to go. |
+| `protect [NAME:] SHAPE` | This goes after everything else. The first one that you give is the first to go. Lines that share a name are one shape. |
 | `at FRAME AMOUNT` | How much is gone in all in this frame: `12.5%`, `5000px`, `unprotected` for everything but the protected shapes, or `50% of NAME` (below). The pace is even in between. |
 
 Shapes are in whole pixels, from 0 0 at the top left, and may reach past the picture's edge:
@@ -90,6 +90,34 @@ Its report ends:
     protected shape face on line 9: frames 31 to 40
     protected shape eye on line 10: frames 45 to 48
 
+### Shapes in parts
+
+`protect` lines that share a name are the parts of one shape, which covers every pixel that any part
+covers. There may be any number of them, typed or painted, and a pixel that they share counts once.
+Lines without a name are never joined. examples/eyes.scene times two eyes as a pair:
+
+    protect face: matte her face.pgm
+    protect eyes: ellipse 560 280 22 10
+    protect eyes: ellipse 640 280 22 10
+
+    at 26 unprotected
+    at 36 100% of face                    # only her two eyes are left
+    at 40 0% of eyes                      # and they hold until here
+    at 44 50% of eyes                     # half of the pair is gone
+
+Its report ends:
+
+    protected shape face on line 6: frames 27 to 36
+    protected shape eyes on lines 7, 8: frames 41 to 48
+
+The parts go together, just as one matte of their pixels would. The front decides which pixels go
+first, whichever part they're in, so the eye that it reaches first may be well ahead of the other.
+The shape may be timed so long as any part has pixels of its own. Each part is checked as any shape
+is, so one that's off the picture is a mistake on its own line.
+
+If another `protect` line comes between the parts, the shape's first line sets its place in the
+order.
+
 ## Time and memory
 
 On four cores, 96 frames of 1920 by 1080 take about 3 seconds, and 48 of 3840 by 2160 about 13.
@@ -97,6 +125,7 @@ Replacing as many earlier masks adds about a second, since each is read first. A
 to 35 bytes of memory for each pixel.
 
 Reading and stretching a 4K matte takes under a second, and it keeps a byte for each of its pixels.
+That goes for each part of a shape too: 48 such mattes add about 10 seconds and 400 MB at 4K.
 A very large start slows the front, whether it's painted or drawn. At 4K, one that covers half the
 picture adds about 3 seconds, and one that covers it all, or is speckled all over it, 8 to 14.
 
@@ -116,6 +145,9 @@ Proved, for any scene that's accepted:
   that's `at` the amount `unprotected` shows the protected shapes whole, and nothing else.
 - A frame that's timed by a shape has lost all that goes before that shape, exactly that share of
   its own pixels, and nothing of any later shape.
+- A protected shape is every pixel that any of its parts covers, each counted once. Two accepted
+  scenes, with the same mattes read, make the same masks if they differ only in how each protected
+  shape's pixels are given: in parts, or as one matte.
 - An unprotected pixel is treated as sealed off just if every way to it from a start has to come out
   of a barrier. Each such pixel is gone in the frame before the final one.
 - Each pixel that's neither sealed off nor protected is a start, or is next to one that goes sooner
@@ -131,9 +163,9 @@ Also proved:
   it as for any shape.
 - The open picture, the sealed areas and each protected shape are each ranked in the order that the
   front reached their pixels.
-- A scene that has been read is only refused for a shape that covers none of the picture, a start
-  that's under a barrier, amounts that can't be met, timing a shape with no pixels of its own, or
-  more sealed pixels than go before the final frame.
+- A scene that has been read is only refused for a shape or a part that covers none of the picture,
+  a start that's under a barrier, amounts that can't be met, timing a shape with no pixels of its
+  own, or more sealed pixels than go before the final frame.
 - Saving doesn't begin until the scene is accepted, and nothing else changes a file.
 - Apart from a run's own hidden, unfinished files, a file is only removed if it had a mask's form
   when it was read, and none is replaced.
@@ -158,6 +190,8 @@ Only tested:
 - Which shape a name stands for, finding a matte's file, and reading which of its pixels are
   painted. A script also checks a 4K matte at four sizes, and that a mask that's used as a matte is
   recognized through symbolic and hard links.
+- Which lines are joined into one shape, and its place in the order. That parts give the same masks
+  as a matte is also tested where each scene reads its own files, up to 9,001 parts at 1920 by 1080.
 - Which names are masks' names, how a header is spelled, that earlier masks are always recognized,
   and that anything else with such a name is refused, the first in alphabetical order.
 - That the same scene gives the same files, on one core or several.
