@@ -131,10 +131,12 @@ picture adds about 3 seconds, and one that covers it all, or is speckled all ove
 
 ## What's proved, and what's tested
 
-The proofs of the masks begin with the scene and its mattes as they were read, and end in memory.
-They cover every run that finishes. The main ones are in src/rules.stet, src/masks.stet and
-`Plan.new`, and src/meaning.stet defines their terms. Those about your files are on `save` in
-src/output.stet.
+The proofs of the masks cover every run that finishes, from the scene and mattes as they were read
+to the masks in memory. Reading your files, and that the saved pictures show those masks, are only
+tested. The main proofs are in src/rules.stet, src/masks.stet and `Plan.new`, and src/meaning.stet
+defines their terms. Those about your files are in src/main.stet and on `save` in src/output.stet.
+
+Below, the open picture is all that's neither sealed off nor protected.
 
 Proved, for any scene that's accepted:
 
@@ -145,32 +147,34 @@ Proved, for any scene that's accepted:
   that's `at` the amount `unprotected` shows the protected shapes whole, and nothing else.
 - A frame that's timed by a shape has lost all that goes before that shape, exactly that share of
   its own pixels, and nothing of any later shape.
-- A protected shape is every pixel that any of its parts covers, each counted once. Two accepted
-  scenes, with the same mattes read, make the same masks if they differ only in how each protected
-  shape's pixels are given: in parts, or as one matte.
-- An unprotected pixel is treated as sealed off just if every way to it from a start has to come out
-  of a barrier. Each such pixel is gone in the frame before the final one.
-- Each pixel that's neither sealed off nor protected is a start, or is next to one that goes sooner
-  or is protected, and that step isn't out of a barrier.
-- Each sealed pixel is next to one that goes sooner or is protected, unless no more of the open
-  picture goes from then until the final frame.
+- A protected shape is every pixel that any of its parts covers, each counted once. Splitting the
+  same pixels into other parts doesn't change the masks, if the scene still uses the same mattes.
+  That a newly painted matte gives the same masks as the parts that it replaces is only tested.
+- A pixel counts as sealed off just if it's unprotected, and the front can't get to it without
+  crossing a barrier. Every such pixel is gone in the frame before the final one.
+- The open picture goes outward from the starts, a neighbor at a time, and never by crossing a
+  barrier. A hole may also open beside a protected shape, since the front passes under one unseen.
+- A sealed area only opens beside a pixel that's gone or protected, so long as some of the open
+  picture is still to go before the final frame. After that, a rushed area may open behind a barrier
+  that's still whole.
 - The master, cut at a frame's gray, is that frame's mask.
 
 Also proved:
 
-- A shape takes just the pixels of the picture that its formula covers, and lists each once.
+- A typed shape takes just the pixels of the picture that its formula covers.
 - A matte takes just the pixels that its paint overlaps, at any size, and the rules above hold for
   it as for any shape.
-- The open picture, the sealed areas and each protected shape are each ranked in the order that the
-  front reached their pixels.
+- Within the open picture, within the sealed areas taken together, and within each protected shape,
+  pixels go in the order that the front reached them.
 - A scene that has been read is only refused for a shape or a part that covers none of the picture,
   a start that's under a barrier, amounts that can't be met, timing a shape with no pixels of its
   own, or more sealed pixels than go before the final frame.
 - Saving doesn't begin until the scene is accepted, and nothing else changes a file.
-- Apart from a run's own hidden, unfinished files, a file is only removed if it had a mask's form
-  when it was read, and none is replaced.
-- A mask is only removed once the system has said that it isn't the same file as any matte that was
-  read. A run that's refused for that, or for a file in the way, has removed and saved nothing.
+- A file is only removed if it had a mask's name and form when it was checked, or is one of this
+  program's hidden, unfinished files. No file is overwritten.
+- A mask is only removed once the system has said that it isn't any of the mattes that were read.
+- If the check of the folder finds such a matte, or a file in the way, nothing is removed or saved.
+  A run that fails after that check, as on a full disk, may have removed the earlier masks.
 - Making the plan uses no clock, system randomness or other outside input.
 
 Only tested:
@@ -182,7 +186,8 @@ Only tested:
 - That the grain, its size and the seed shape the masks, that the ground is quicker near a start,
   and that barriers and protected shapes slow the front.
 - How a sealed area's pixels are spread among the open ones, including that a small one overlaps the
-  end of the open picture, from whichever side it's entered.
+  end of the open picture, from whichever side it's entered. That's only tested with one sealed
+  area. With several, a small one may vanish at once (see REVIEWS.md).
 - That the front only comes out from under a protected shape once it has got there.
 - Reading the scene, the even pace between amounts, that mistakes are refused and with what message,
   and the printed report, including its warning of a rushed sealed area and that the suggestion
