@@ -57,3 +57,75 @@ These follow README.md and NOTES.md, or aren't ruled out by them, but could hurt
 6. **Some scenes are slower than README.md suggests.** Two frames at 4K take 4.5 seconds with no
    shapes, and 8 with `grain frost`. They take 64 with `grain frost 1`, 26 with 20,000 tiny triangles
    as parts, and 24 with 1,000 barrier lines from top to bottom.
+
+## 2027-01-07, at 1396713
+
+Two new bugs: one in how frost looks, and a small one in naming the folder. Neither loses a file or
+changes a count. The code is the same as in the review above, so its bug is still open.
+
+### What was tried
+- 3,000 random scenes against the build from before shapes had parts (2a39d67). The masks, reports
+  and refusals were the same, as the ticket asks.
+- Starts that cover an area in each grain, one scene at two sizes, the two eyes with 30 grains and
+  seeds, a protected band across the picture, sharp bends in a barrier, and one ring in 7 places.
+- Some 35 spellings of the paths with `.`, `..` and extra slashes, a scene from a pipe, a report that
+  can't be written, and Ctrl-C before saving.
+- A folder with other programs' hidden files, a name that isn't UTF-8, or 100,000 other files.
+- Time and memory at 4K, with a 5,000-point stroke, a 20,000-corner outline, 400 nested rings, noise
+  as a barrier, a plain 16-bit matte and very large grains. None took over 14 seconds, or 39 bytes
+  for each pixel.
+
+### Bug 1: frost from a large start is wiped on from top to bottom, with a straight edge
+
+    size 960 540
+    frames 48
+    grain frost
+    start rectangle 0 0 960 540
+
+**The right answer:** frost appears all over the start from frame 1, as paper and smoke do in this
+scene. README.md says of a start that "The front begins here", and allows one that covers the whole
+picture. Nothing in the scene favors the top, and src/front.stet says that such a start goes "in the
+order of its grain, and not row by row".
+
+**What it did:** frame 1 has ferns in rows 0 to 178, cut off by a level line across the picture, and
+is pure white below that. The line is at row 356 in frame 2, and at the bottom in frame 3. It sweeps
+down again in frames 4 to 8, and a third time in frames 9 to 12, so it's there for a quarter of the
+dissolve.
+
+Other seeds at 1920 by 1080 do the same, and so do smaller starts. With 96 frames and
+`start circle 480 270 200`, frame 1 stops at row 334, though the circle goes on to row 470.
+
+### Bug 2: a folder whose path ends in `/.` is refused
+
+    dissolve examples/sleeper.scene masks/.
+
+**The right answer:** the masks are saved in `masks`, which is the folder that this names. `.`,
+`masks/`, `masks/./` and `masks/..` all work.
+
+**What it did:** it worked out the whole dissolve, saved nothing, and exited with 2 and a message
+that doesn't name the folder:
+
+    dissolve: "(an invalid path, such as one with a name that's empty, . or .., or contains a slash)": the path or the operation is invalid
+
+If `masks` wasn't there, it's left behind, empty. `./.`, `../.` and `"$PWD/."` fail the same way.
+
+### For the owner to decide
+These follow README.md and NOTES.md, or aren't ruled out by them, but could hurt.
+
+1. **Two eyes that share a name still go one after the other,** which is what the ticket complained
+   of, though it also asks that the front decide. In examples/eyes.scene, at `50% of eyes`, the left
+   eye has lost 680 of its 685 pixels and the right one 5. With `seed 2`, 3, 4, 5 or 7, one is
+   wholly gone before the other begins. Frost shares them out better.
+2. **A frost draft doesn't show the final pattern.** With `seed 7`, 24 frames and a start at 60 500,
+   only 70% of what's gone in frame 3 at 960 by 540 is gone when the size and the start are doubled.
+   For paper and smoke it's 98% or more. README.md speaks of drafts, and doesn't warn of this.
+3. **A sharp bend in a barrier seals off a few stray pixels.** At 960 by 540,
+   `barrier line 1 100 100 800 400 120 200` encloses nothing that she'd see, but seals off 4 pixels.
+   With 24 frames, the report then warns that sealed areas are rushed, "leaving 21600px", and doesn't
+   say how small they are, or where. With one frame, the scene is refused.
+4. **A small sealed area that the front reaches late goes in a burst, even if it's the only one.**
+   Take the scene of the first review's bug without its wall, and move the ring to 900 480. Its
+   inside loses 4,456 of its 4,669 pixels in frame 23. NOTES.md does say that it waits for the front.
+5. **A level line of even width is a pixel too wide.** Widths 2 and 3 both cover three rows, and 4
+   covers five. That's NOTES.md's "within half its width", but it can close the one-pixel gap that
+   README.md advises between barriers.
