@@ -766,3 +766,27 @@ test "a part that covers nothing is a mistake on its own line" with scenarios {
     expect on_disk() == before
   })
 }
+
+test "a part that comes after another shape is refused, and nothing changes" with scenarios {
+  with_tool(() => {
+    write_file(
+      "split.scene",
+      """
+        size 12 1
+        frames 12
+        start point 0 0
+        protect eyes: point 9 0
+        protect hand: point 3 0
+        protect eyes: point 6 0
+        """,
+    )
+
+    before = on_disk()
+    expect run_command("split.scene masks") == CommandResult {
+      exit_code: 1,
+      stderr: "dissolve: split.scene:6: another shape comes between the parts of 'eyes': put the lines of 'eyes' together\n",
+    }
+
+    expect on_disk() == before
+  })
+}
