@@ -5,7 +5,7 @@ import ./masks
 import ./meaning
 import ./plan { Plan }
 import ./ranking { Zone, must_precede }
-import ./scene { Goal, Percent, Scene }
+import ./scene { Goal, Mark, Percent, Scene, is_in_line_order }
 import ./schedule { Frame }
 
 pub proof fn frames_meet_their_amounts(scene: Scene, goal: Goal) {
@@ -41,6 +41,30 @@ pub proof fn protected_shapes_go_last(
   if Plan(scene) returns planned and must_precede(planned.zones[left], planned.zones[lost]) {
     masks.protected_shapes_wait(planned.dissolve, planned.zones, frame, left, lost)
   }
+}
+
+// Once a `protect` line has lost a pixel, all that's left is in that line's shape or a later line.
+pub proof fn protected_lines_go_in_order(
+  scene: Scene,
+  frame: Frame,
+  number: Size,
+  given: Mark,
+  lost: Size,
+  left: Size,
+) {
+  require is_in_line_order(scene.protected)
+  require frame <= scene.frames, number < scene.protected.size, left < scene.canvas.area()
+  require scene.protected[number].parts.has(given), meaning.covers(scene, given, lost)
+  claim if Plan(scene) returns planned {
+    mask = planned.dissolve.mask(frame)
+    if mask[lost] and not mask[left] {
+      meaning.is_in_shape(scene, scene.protected[number], left) or any shape in scene.protected {
+        shape.parts.any(mark => mark.line > given.line and meaning.covers(scene, mark, left))
+      }
+    }
+  }
+
+  protected_shapes_go_last(scene, frame, number, lost, left)
 }
 
 // It makes no difference to the masks how a shape's pixels are given: in parts, or as one matte.

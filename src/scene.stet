@@ -47,7 +47,18 @@ pub fn Scene.matte_files(self) -> List<Text> {
   files.keys()
 }
 
+// Whether all of each shape's lines come before any of the next shapes'.
+pub spec fn is_in_line_order(shapes: [ProtectedShape]) -> Bool {
+  every number, later in shapes {
+    every earlier in shapes[..number] {
+      earlier.parts.all(first => later.parts.all(second => first.line < second.line))
+    }
+  }
+}
+
 pub fn parse(text: Str) -> Scene {
+  claim if succeeds { is_in_line_order(result.protected) }
+
   var canvas: Canvas? = none, frames: Frame? = none, seed: u64? = none
   var material: Material? = none, grain_size: Length? = none
   var starts = List<Mark>(), barriers = List<Mark>(), goals = List<Goal>()

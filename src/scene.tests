@@ -122,6 +122,31 @@ test "lines that share a name are one shape, in its first line's place, and no o
   expect scene.goals.map(goal => goal.amount) == [:share(5, 1), :share(5, 4)]
 }
 
+table Line | text: Str {
+  eyes     | "protect eyes: point 1 2"
+  hand     | "protect hand: matte hand.pgm"
+  unnamed  | "protect point 1 2"
+  other    | "barrier point 3 4"
+  blank    | ""
+}
+
+test "protect lines keep their order, or the first that returns to a shape is refused" (
+  lines: List<Line>,
+) {
+  text = minimal + lines.map(line => line.text).join("\n")
+  protects =
+    List.filled_by(lines.size, at => at).filter(at => lines[at] is :eyes | :hand | :unnamed)
+  for done, at in protects {
+    earlier = protects[..done].map(other => lines[other])
+    if lines[at] is not :unnamed and earlier.has(lines[at]) and earlier.last() != lines[at] {
+      expect parse(text) fails Mistake { line: at + 4, .. }
+      return
+    }
+  }
+
+  expect parse(text).protected.flat_map(shape => shape.parts.map(mark => mark.line - 4)) == protects
+}
+
 test "each kind of amount is read" {
   goals = parse(minimal + "at 2 12.5%\nat 3 700px\nat 4 unprotected").goals
   expect goals.map(goal => goal.frame) == [2, 3, 4]
