@@ -1,15 +1,13 @@
 # Notes
 
 ## Open questions
-- Where does a shape go in the order if another `protect` line comes between its parts? The ticket
-  doesn't say. For now its first line decides, so adding a part never moves a shape. With `eyes`,
-  `face` and `eyes` again, both eyes go before the face, and the face takes the pixels that it
-  shares with either.
+None.
 
 ## Rules that must always hold
 1. Each frame has lost exactly as many pixels as I scheduled, and the final frame has lost them all.
 2. A pixel that's gone never comes back.
-3. My protected shapes go only after everything else, in the order that I gave.
+3. My protected shapes go only after everything else, in the order of their lines, or the scene is
+   refused.
 4. An area that my barriers seal off is gone before the final frame, which means in the frame before
    it.
 5. The front goes around my barriers, and doesn't leak through them while they hold. No hole opens
@@ -58,8 +56,9 @@
 - Coordinates and lengths are at most a million in size.
 - A name's colon comes right after it, and is followed by a space. Any well-formed name will do,
   even `matte` or `unprotected`.
-- Mistakes in the wording come first, and a bad or unknown name is one. Then comes the first matte
-  that can't be read, then the scene's other mistakes, and then trouble with the folder.
+- Mistakes in the wording come first. A bad or unknown name is one, and so is a line that returns to
+  an earlier shape. Then comes the first matte that can't be read, then the scene's other mistakes,
+  and then trouble with the folder.
 - Each part of a shape has to cover some of the picture. If several `protect` lines don't, the first
   is named, whichever shape it's in.
 - If the scene is reached by a link, its mattes are found from the link's folder.

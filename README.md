@@ -115,8 +115,9 @@ first, whichever part they're in, so the eye that it reaches first may be well a
 The shape may be timed so long as any part has pixels of its own. Each part is checked as any shape
 is, so one that's off the picture is a mistake on its own line.
 
-If another `protect` line comes between the parts, the shape's first line sets its place in the
-order.
+Keep a shape's lines together. Other instructions may come between them, but another shape's
+`protect` line may not, since no order could then be right. The first line that returns to an
+earlier shape is refused as a mistake in the wording.
 
 ## Time and memory
 
@@ -143,8 +144,8 @@ Proved, for any scene that's accepted:
 - Each frame's mask has lost exactly the schedule's number of pixels, and the final one has lost
   them all. The schedule meets every `at`, with a percentage rounded to the nearest pixel.
 - A pixel that's gone never returns.
-- Once a protected shape has lost a pixel, all that's left is in that shape or a later one. A frame
-  that's `at` the amount `unprotected` shows the protected shapes whole, and nothing else.
+- Once a protected shape has lost a pixel, all that's left is in that shape or on a later line. A
+  frame that's `at` the amount `unprotected` shows the protected shapes whole, and nothing else.
 - A frame that's timed by a shape has lost all that goes before that shape, exactly that share of
   its own pixels, and nothing of any later shape.
 - A protected shape is every pixel that any of its parts covers, each counted once. Splitting the
@@ -195,8 +196,9 @@ Only tested:
 - Which shape a name stands for, finding a matte's file, and reading which of its pixels are
   painted. A script also checks a 4K matte at four sizes, and that a mask that's used as a matte is
   recognized through symbolic and hard links.
-- Which lines are joined into one shape, and its place in the order. That parts give the same masks
-  as a matte is also tested where each scene reads its own files, up to 9,001 parts at 1920 by 1080.
+- Which lines are joined into one shape, and which line is named if another shape comes between
+  them. That parts give the same masks as a matte is also tested where each scene reads its own
+  files, up to 9,001 parts at 1920 by 1080.
 - Which names are masks' names, how a header is spelled, that earlier masks are always recognized,
   and that anything else with such a name is refused, the first in alphabetical order.
 - That the same scene gives the same files, on one core or several.

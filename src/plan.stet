@@ -194,16 +194,11 @@ fn protected_zones(scene: Scene) -> List<Zone> {
   claim succeeds or not meaning.has_usable_marks(scene)
 
   var zones = List.filled(scene.canvas.area(), Zone.open)
-  var mistakes = List<Mistake>()
   for number, shape in scene.protected {
-    invariant not mistakes.is_empty() or protects_first(zones, scene, number)
+    invariant protects_first(zones, scene, number)
 
-    protect(edit zones, shape.parts, u32(number), scene) catch mistake { mistakes.push(mistake) }
+    protect(edit zones, shape.parts, u32(number), scene)
   }
-
-  // A later shape's line may come between an earlier one's parts.
-  earliest = mistakes.min_by(mistake => mistake.line else panic("every part has a line"))
-  if earliest is some(mistake) { fail mistake }
 
   zones
 }

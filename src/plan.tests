@@ -67,14 +67,6 @@ test "the front decides which part of a shape goes first" {
   expect shown(plan, 9) == ".......#.."
 }
 
-test "a shape whose parts have another between them goes in its first line's place" {
-  plan = strip(
-    "protect eyes: point 8 0\nprotect hand: rectangle 3 0 2 1\nprotect eyes: rectangle 4 0 2 1"
-  )
-  expect shown(plan, 6) == "...###..#."
-  expect shown(plan, 8) == "...##....."
-}
-
 test "a start may be inside a protected shape" {
   expect shown(strip("protect rectangle 0 0 2 1"), 1) == "##.#######"
 }
@@ -97,7 +89,7 @@ test "a mistake names its line" {
 }
 
 test "the first protect line that's off the picture is named, whichever shape it's in" {
-  (second, third) = each(("a", "a"), ("a", "b"), ("b", "a"), ("b", "b"))
+  (second, third) = each(("a", "a"), ("a", "b"), ("b", "b"), ("b", "c"))
   expect strip(
     "protect a: point 1 0\nprotect {second}: point 10 0\nprotect {third}: point 11 0"
   ) fails Mistake { line: 5, .. }
@@ -328,10 +320,8 @@ test "a shape in parts makes the same masks as one matte of just those pixels" (
     mattes["{i}.pgm"] = piece.patch.matte(i + 1)
   }
 
-  // The later shape may come between the parts.
   later = "protect {others[1].text()}"
-  lines.insert(each(1, lines.size), later)
-  in_parts = scene.parse("{opening}\n{lines.join("\n")}")
+  in_parts = scene.parse("{opening}\n{lines.join("\n")}\n{later}")
   var whole = scene.parse("{opening}\nprotect eyes: matte whole.pgm\n{later}")
   whole.mattes["whole.pgm"] = matte_of_all(parts.map(piece => piece.patch))
   expect masks_of(Scene { ..in_parts, mattes }) == masks_of(whole)

@@ -10,7 +10,7 @@ pub data Scene {
   grain: Grain,
   starts: List<Mark>,
   barriers: List<Mark>,
-  protected: List<ProtectedShape>,  // In the order of their first lines.
+  protected: List<ProtectedShape>,  // In the order of their lines.
   goals: List<Goal>,
   mattes: Map<Text, Matte> = Map(),  // The picture for each of `matte_files`, once it's been read.
 }
@@ -66,6 +66,9 @@ pub fn parse(text: Str) -> Scene {
   var numbers = Map<Text, Size>()  // Where each named shape is in `protected`.
   var shares = List<NamedShare>()
   for index, line in text.trim_prefix("\u{feff}").lines() {
+    invariant is_in_line_order(protected)
+    invariant every shape in protected { shape.parts.all(mark => mark.line <= index) }
+
     uncommented = line.cut('#').0
     var words = Words { line: index + 1, text: uncommented, list: uncommented.words().list() }
     instruction = words.next() else continue
@@ -88,6 +91,7 @@ pub fn parse(text: Str) -> Scene {
         next = protected.size
         number = if name is some(given) { numbers.get_or_insert(given, next) } else { next }
         if number == next { protected.push(ProtectedShape { name, parts: [] }) }
+        if name is some(given) and number < protected.size - 1 { fail words.returns_to(given) }
         protected[number].parts.push(words.mark())
       }
       "at" => {
@@ -167,6 +171,10 @@ fn Words.rest(edit self, what: Str) -> Text {
 
 fn Words.is_done(self) -> Bool { @taken >= @list.size }
 fn Words.mistake(self, message: Str) -> Mistake { Mistake { line: @line, message } }
+
+fn Words.returns_to(self, name: Str) -> Mistake {
+  @mistake("another shape comes between the parts of '{name}': put the lines of '{name}' together")
+}
 
 // Complains about the word that was taken last.
 fn Words.expected(self, what: Str) -> Mistake {

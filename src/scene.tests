@@ -81,7 +81,7 @@ test "each matte's file is listed once, in the order of the lines" {
   expect parse(minimal + "protect matte c\nbarrier matte b\nstart matte c\nstart matte a")
       .matte_files()
     == ["c", "b", "a"]
-  expect parse(minimal + "protect x: matte c\nprotect matte b\nprotect x: matte a").matte_files()
+  expect parse(minimal + "protect x: matte c\nbarrier matte b\nprotect x: matte a").matte_files()
     == ["c", "b", "a"]
 }
 
@@ -103,14 +103,14 @@ test "a name is one word, and only goes before a protected shape" {
   expect complaint("{opening} point 1 2").starts_with("expected point, rectangle")
 }
 
-test "lines that share a name are one shape, in its first line's place, and no others are joined" {
+test "lines that share a name are one shape, and no others are joined" {
   scene = parse(
     minimal + """
       protect point 0 0
       protect a: point 1 2
+      protect a: matte a.pgm
       protect b: point 1 2
       protect point 0 0
-      protect a: matte a.pgm
       protect c: point 3 4
       at 2 5% of a
       at 3 5% of c
@@ -118,7 +118,7 @@ test "lines that share a name are one shape, in its first line's place, and no o
   )
   expect scene.protected.map(shape => shape.name) == [none, "a", "b", none, "c"]
   expect scene.protected.map(shape => shape.parts.map(mark => mark.line))
-    == [[4], [5, 8], [6], [7], [9]]
+    == [[4], [5, 6], [7], [8], [9]]
   expect scene.goals.map(goal => goal.amount) == [:share(5, 1), :share(5, 4)]
 }
 
