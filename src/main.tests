@@ -790,3 +790,21 @@ test "a part that comes after another shape is refused, and nothing changes" wit
     expect on_disk() == before
   })
 }
+
+test "a binary matte with Windows line ends is refused, and nothing changes" with scenarios {
+  with_tool(() => {
+    write_file("windows.scene", "size 4 1\nframes 4\nstart point 3 0\nprotect matte face.pgm\n")
+    write_file(
+      "face.pgm",
+      each(concat(["P5\r\n4 1\r\n255\r\n", [255, 0, 0, 0]]), concat(["P5\r\n4 1\r\n126\r\n~!!!"])),
+    )
+
+    before = on_disk()
+    expect run_command("windows.scene masks") == CommandResult {
+      exit_code: 2,
+      stderr: "dissolve: \"./face.pgm\" looks damaged by Windows line ends: save it again with a line feed alone after its maximum\n",
+    }
+
+    expect on_disk() == before
+  })
+}
