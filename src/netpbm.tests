@@ -65,16 +65,20 @@ test "a header that promises a vast picture takes no memory for it" {
 type Small = Int where 1 <= it <= 3
 type Maximum = Int where 1 <= it <= 65_535
 
-test "any picture is read back, and is refused if it's cut off" (
+test "any picture is read back as it was painted or is refused, whatever its line ends" (
   format: Format,
   width: Small,
   height: Small,
   highest: Maximum,
   drawn: [u16; 27],
+  has_comment: Bool,
 ) {
   maximum = each(highest, highest % 256 + 1)
   values = drawn[..width * height * format.channels].map(value => Int(value) % (maximum + 1))
-  var file = "{format.magic}\n{width} {height}\n{maximum}\n".into_bytes(), last_byte_needed = 0
+  end = each("\n", "\r", "\r\n")
+  comment = if has_comment { "# hers" } else { "" }
+  var file = "{format.magic}{end}{width} {height}{end}{maximum}{comment}{end}".into_bytes()
+  var last_byte_needed = 0
   for value in values {
     last_byte_needed = file.size
     if format.is_binary {
@@ -83,6 +87,15 @@ test "any picture is read back, and is refused if it's cut off" (
     } else {
       file.extend("{value} ")
     }
+  }
+
+  if format.is_binary and end == "\r\n" {
+    _ = decode(file) catch flaw {
+      expect flaw.message.contains("Windows line ends")
+      return
+    }
+
+    panic("its pixels are read out of step")
   }
 
   means = values.chunks(format.channels).map(pixel => F64(pixel.sum()) / F64(pixel.size))
