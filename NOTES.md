@@ -62,8 +62,11 @@ None.
 - Each part of a shape has to cover some of the picture. If several `protect` lines don't, the first
   is named, whichever shape it's in.
 - If the scene is reached by a link, its mattes are found from the link's folder.
-- Whatever follows a matte's last pixel is ignored, such as a second picture. A plain matte may have
-  comments among its pixels too. One with no width or height isn't a picture.
+- Whatever follows a matte's last pixel is ignored, such as a second picture, unless it's a sign of
+  Windows line ends. A plain matte may have comments among its pixels too. One with no width or
+  height isn't a picture.
+- A matte that's refused for Windows line ends is told so even if, read out of step, it also has a
+  value above its maximum.
 - A binary matte's pixels begin after the one blank that follows its maximum. If a comment is
   attached to the maximum, they begin after that comment's line.
 - A matte that's a hard link to a mask in the folder counts as that mask, and is refused. A copy

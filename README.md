@@ -64,6 +64,12 @@ P5 or P6), with a maximum from 1 to 65535. A frame from an earlier run will do.
 A pixel is painted if its gray, or the mean of its red, green and blue, is more than half the
 maximum. A matte with nothing painted is a mistake in the scene.
 
+A binary matte with Windows line ends would be read out of step. So one is refused as damaged if its
+header ends with a carriage return, the next byte is a line feed, and bytes are left after its last
+pixel when that line feed counts as a pixel's. That's all there is to go by. If no bytes are left,
+as when such a file has also lost its last byte, it's read out of step. A sound file that begins
+that way is refused if anything follows its pixels. Plain mattes may have any line ends.
+
 A matte of any size is stretched to fill the picture. It covers each pixel that your paint then
 overlaps, however little, but not one that it only touches. So one 4K matte serves your drafts too,
 and a thin wall still seals in them.
@@ -193,9 +199,9 @@ Only tested:
 - Reading the scene, the even pace between amounts, that mistakes are refused and with what message,
   and the printed report, including its warning of a rushed sealed area and that the suggestion
   cures it.
-- Which shape a name stands for, finding a matte's file, and reading which of its pixels are
-  painted. A script also checks a 4K matte at four sizes, and that a mask that's used as a matte is
-  recognized through symbolic and hard links.
+- Which shape a name stands for, finding a matte's file, reading which of its pixels are painted,
+  and refusing Windows line ends. A script also checks a 4K matte at four sizes, and that a mask
+  that's used as a matte is recognized through symbolic and hard links.
 - Which lines are joined into one shape, and which line is named if another shape comes between
   them. That parts give the same masks as a matte is also tested where each scene reads its own
   files, up to 9,001 parts at 1920 by 1080.

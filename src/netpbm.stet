@@ -20,6 +20,7 @@ pub table Flaw  | message: Str {
   bad_maximum   | "has a maximum that isn't from 1 to 65535"
   cut_off       | "is cut off"
   above_maximum | "has a value above its maximum"
+  windows_ends  | "looks damaged by Windows line ends: save it again with a line feed alone after its maximum"
 }
 
 pub data BadMatte { path: Text, flaw: Flaw }
@@ -47,7 +48,13 @@ fn decode(file: [u8]) -> Matte {
 
   // Just one blank ends the header, since a binary value may look like one.
   cursor.skip_comment()
-  _ = cursor.byte()
+  ending = cursor.byte()
+
+  // That would make the line feed of a Windows line end a pixel, and put the rest out of step.
+  if format.is_binary and ending == '\r' and file.get(cursor.at) == '\n' {
+    needed = i128(width) * height * format.channels * bytes_per_value(maximum)
+    if file.size - cursor.at > needed { fail Flaw.windows_ends }
+  }
 
   // The list grows as the pixels are read, since the header may promise more than there are.
   var is_painted = List<Bool>()
@@ -60,6 +67,10 @@ fn decode(file: [u8]) -> Matte {
   }
 
   Matte { width, height, is_painted }
+}
+
+fn bytes_per_value(maximum: Int) -> Int {
+  if maximum < 256 { 1 } else { 2 }
 }
 
 const blank = ascii_set(" \t\n\u{b}\u{c}\r")
@@ -101,7 +112,7 @@ fn Cursor.number(edit self) -> Size {
 fn Cursor.value(edit self, format: Format, maximum: Int) -> Int {
   value = if not format.is_binary {
     @number()
-  } else if maximum < 256 {
+  } else if bytes_per_value(maximum) == 1 {
     Int(@byte())
   } else {
     256 * Int(@byte()) + @byte()

@@ -41,6 +41,13 @@ test "comments among plain values are skipped, and so is what follows the last p
   expect paint_in("P5 2 1 126\n!~\nP5 2 1 126\n~!") == ".#"
 }
 
+test "a line feed after the header is a pixel, unless it follows a return and bytes are left" {
+  expect paint_in("P5\r2 1\r126\r\n~") == ".#"
+  expect paint_in("P5\r2 1\r126{each("\n\n", " \n", "\r\r")}~ and more") == ".#"
+  expect decode("P5\r2 1\r126\r\n~ and more") fails Flaw.windows_ends
+  expect decode("P6\r\n72057594037927936 72057594037927936\r\n65535\r\n~") fails Flaw.cut_off
+}
+
 test "a file that isn't such a picture is refused" {
   file = each("", " P2 1 1 1 1", "p2 1 1 1 1", "P21 1 1 1", "P1 1 1 1", "P4 1 1 ~", "P7 1 1 1 1")
   expect decode(file) fails Flaw.not_a_picture
@@ -90,12 +97,8 @@ test "any picture is read back as it was painted or is refused, whatever its lin
   }
 
   if format.is_binary and end == "\r\n" {
-    _ = decode(file) catch flaw {
-      expect flaw.message.contains("Windows line ends")
-      return
-    }
-
-    panic("its pixels are read out of step")
+    expect decode(file) fails Flaw.windows_ends
+    return
   }
 
   means = values.chunks(format.channels).map(pixel => F64(pixel.sum()) / F64(pixel.size))
