@@ -808,3 +808,43 @@ test "a binary matte with Windows line ends is refused, and nothing changes" wit
     expect on_disk() == before
   })
 }
+
+test "a folder that ends in /. is saved to, and a mask in it that's a matte is kept"
+    with scenarios {
+  with_tool(() => {
+    write_file("return.pgm", "P5\r4 1\r126\r\n!~~")
+    write_file("plain.pgm", "P2\r\n4 1\r\n1\r\n0 0 0 1\r\n")
+    write_file(
+      "sound.scene",
+      """
+        size 4 1
+        frames 3
+        start point 0 0
+        protect face: matte return.pgm
+        protect eye: matte plain.pgm
+        at 1 unprotected
+        """,
+    )
+
+    (folder, plainly) = each(("masks/.", "masks"), ("./.", "."))
+    expect run_command("sound.scene {folder}") == CommandResult {
+      stdout: """
+        frame    removed       gone
+            1          2          2
+            2          1          3
+            3          1          4
+        protected shape face on line 4: frame 2
+        protected shape eye on line 5: frame 3
+
+        """,
+    }
+
+    mask = "{plainly}/frame_00002.ppm"
+    write_file("again.scene", "size 4 1\nframes 2\nstart point 0 0\nprotect matte {mask}\n")
+    before = on_disk()
+    outcome = run_command("again.scene {folder}")
+    expect outcome == run_command("again.scene {plainly}")
+    expect outcome.exit_code == 2 and outcome.stderr.contains("is the mask \"{mask}\"")
+    expect on_disk() == before
+  })
+}
