@@ -848,3 +848,38 @@ test "a folder that ends in /. is saved to, and a mask in it that's a matte is k
     expect on_disk() == before
   })
 }
+
+table Ending | text: Str {
+  slash      | "/"
+  dot        | "/."
+}
+
+type Endings = List<Ending> where it.size <= 4
+type Holding = nothing | masks | picture | matte
+
+// Runs a scene into a folder that holds this, and then says what came of it.
+fn run_into(folder: Str, holding: Holding) -> (Int?, Text, Map<Text, List<u8>>) {
+  main_host().edit_disk(disk => {
+    disk.files.retain((path, _) => not path.starts_with("shot/"))
+    disk.folders.retain((path, _) => not path.starts_with("shot"))
+  })
+
+  if holding is not :nothing { expect run_command("three shot/masks").exit_code == 0 }
+  if holding is :picture { put("shot/masks/master.ppm", :color) }
+  start = if holding is :matte { "matte shot/masks/frame_00001.ppm" } else { "point 0 0" }
+  write_file("scene", "size 2 1\nframes 2\nstart {start}\n")
+  outcome = run_command("scene {folder}")
+  (outcome.exit_code, outcome.stdout, on_disk().0)
+}
+
+test "however a folder is spelled, a run does the same to it" (endings: [Endings; 3])
+    with scenarios {
+  with_tool(() => {
+    [first, second, last] = endings.map(list => list.map(ending => ending.text).join("")) else {
+      panic("there are three")
+    }
+
+    holding = each(Holding.all)
+    expect run_into(".{first}/shot{second}/masks{last}", holding) == run_into("shot/masks", holding)
+  })
+}
