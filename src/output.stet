@@ -18,7 +18,10 @@ fn kind_named(name: Str) -> ppm.Kind? {
   if name == master_name { :master } else if is_frame_name(name) { :frame } else { none }
 }
 
-fn path_in(folder: Path, name: Str) -> Path { "{folder}/{name}" }
+// "{folder}/{name}" would be invalid for a folder that ends in /., since /./ is a marker in a Path.
+fn path_in(folder: Path, name: Str) -> Path {
+  folder.inside(name) else panic("a mask's name is a plain one")
+}
 
 // Something of the editor's that's in the way.
 pub data NotAMask { path: Text }
@@ -80,8 +83,8 @@ pub fn save(dissolve: Dissolve, canvas: Canvas, folder: Path, mattes: [Path]) {
   claim before io.remove(path, _) { is_known_mask(folder, path) }
   claim never uses files except [
     files.read,
-    io.make_folders,
-    io.lock,
+    io.Folder.open_or_create,
+    io.Folder.lock,
     io.sync,
     io.remove,
     io.save_new,
@@ -97,8 +100,7 @@ pub fn save(dissolve: Dissolve, canvas: Canvas, folder: Path, mattes: [Path]) {
     io.remove never called and io.save_new never called
   }
 
-  io.make_folders(folder)
-  _lock = io.lock("{folder}/")
+  _lock = io.Folder.open_or_create(folder).lock()
   earlier = earlier_masks(folder)
   for done, name in earlier {
     invariant every checked in earlier[..done] {

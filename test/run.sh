@@ -13,6 +13,13 @@ test "$(tr -cd '\000' < masks/frame_00002.ppm | wc -c)" -eq 375
 "$PROGRAM" scene again > /dev/null
 diff -r masks again
 
+# A folder may end in /., whether or not it's there, and whatever its name's bytes are.
+for folder in dotted "$(printf 'caf\351')"; do
+  "$PROGRAM" scene "$folder/." > /dev/null
+  (cd "$folder" && "$PROGRAM" ../scene ./. > /dev/null)
+  diff -r masks "$folder"
+done
+
 # The grain is worked out on all cores, and the masks mustn't depend on how many there are.
 for grain in frost smoke paper; do
   printf 'size 640 360\nframes 2\nstart point 9 9\ngrain %s\n' "$grain" > scene
@@ -48,7 +55,7 @@ ln -s frame_00002.ppm again/beside.ppm
 for matte in soft.ppm hard.ppm linked/frame_00002.ppm linked/../masks/./frame_00002.ppm \
   ../masks/beside.ppm "$PWD/masks//frame_00002.ppm"; do
   printf 'size 8 4\nframes 2\nstart matte %s\n' "$matte" > shot/scene
-  for folder in masks shot/linked "$PWD/masks/"; do
+  for folder in masks shot/linked "$PWD/masks/" masks/. shot/linked/. "$PWD/masks/./."; do
     code=0
     "$PROGRAM" shot/scene "$folder" > out 2> err || code=$?
     test "$code" -eq 2
