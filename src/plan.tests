@@ -411,3 +411,10 @@ test "no hole opens away from the front, unless a sealed area has run out of tim
     pass_over(edit is_passed, plan.zones, pixel)
   }
 }
+
+test "frost from a start that covers the picture is in every part of frame 1" {
+  whole = "size 320 180\nframes 2\ngrain frost\nstart rectangle 0 0 320 180\nat 1 2%"
+  gone = Plan(scene.parse(whole)).dissolve.ranking.order[..1152]
+  thirds_and_halves = gone.map(pixel => (pixel / 320 / 60, pixel % 320 / 160))
+  expect Set.of(thirds_and_halves).size == 6
+}
