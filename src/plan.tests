@@ -418,3 +418,40 @@ test "frost from a start that covers the picture is in every part of frame 1" {
   thirds_and_halves = gone.map(pixel => (pixel / 320 / 60, pixel % 320 / 160))
   expect Set.of(thirds_and_halves).size == 6
 }
+
+// Each of these is the same on both sides of the middle of a picture that's 241 by 161.
+table LargeStart | text: Str {
+  whole          | "start rectangle 0 0 241 161"
+  disc           | "start circle 120 80 80"
+  band           | "start ring 120 80 65 30"
+  diamond        | "start polygon 120 0 240 80 120 160 0 80"
+  pair           | "start rectangle 0 0 241 50\nstart rectangle 0 111 241 50"
+  protected      | "start rectangle 0 0 241 161\nprotect rectangle 0 0 241 161"
+}
+
+type FineGrain = Int where 12 <= it <= 20
+
+test "in any grain, a large start goes all over from the first, in strokes or patches" (
+  material: grain.Material,
+  size: FineGrain,
+  seed: u32,
+  start: LargeStart,
+) {
+  order = Plan(
+    scene.parse("size 241 161\nframes 1\ngrain {material.name} {size}\nseed {seed}\n{start.text}")
+  ).dissolve.ranking.order
+
+  // A short stretch is only a few dozen strokes, so chance may tip it to a side, as far as 3 to 1.
+  for (size_of_stretch, least) in [(1_000, 100), (6_000, 1_500)] {
+    for stretch in order[..6_000].chunks(size_of_stretch) {
+      expect least < stretch.count(pixel => pixel / 241 < 80) < stretch.size - least
+      expect least < stretch.count(pixel => pixel % 241 < 120) < stretch.size - least
+    }
+  }
+
+  // Fine paper and smoke are crumbly anyway.
+  if material is :frost {
+    gone = Set.of(order[..500].map(pixel => Int(pixel)))
+    expect gone.count(pixel => [-241, -1, 1, 241].any(step => gone.has(pixel + step))) > 450
+  }
+}
