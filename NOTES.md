@@ -49,6 +49,9 @@ None.
   anything off: the front passes under it unseen, and comes out on the other side.
 - The ground within about a third of a grain of a start is quicker, and that reaches behind a
   barrier.
+- Inside a start, frost's ferns sprout one after another, in random places, and grow from their
+  roots. That's left out if every `start` line starts just one pixel, so a crowd of points in frost
+  may still begin from the top.
 - A shape that's wholly off the picture is refused, and so is a start that's wholly under a barrier.
   If only part of a start is under one, that part starts nothing.
 - A line or a ring covers the pixels within half its width, and a polygon includes its outline and

@@ -35,7 +35,7 @@ a `start`. The last four instructions may be repeated.
 | `frames N` | How many masks to make, up to 65536. The final one is all black. |
 | `grain KIND [SIZE]` | `frost`, `smoke` or `paper` (the default). SIZE scales its features, in pixels, and is an eighth of the longer side if you leave it out. |
 | `seed N` | Picks another pattern of the same grain. |
-| `start SHAPE` | The front begins here. |
+| `start SHAPE` | The front begins here. A large one begins all over. |
 | `barrier SHAPE` | The front has to go around this. What it seals off goes late, but before the final frame. |
 | `protect [NAME:] SHAPE` | This goes after everything else. The first one that you give is the first to go. Lines that share a name are one shape. |
 | `at FRAME AMOUNT` | How much is gone in all in this frame: `12.5%`, `5000px`, `unprotected` for everything but the protected shapes, or `50% of NAME` (below). The pace is even in between. |
@@ -192,6 +192,7 @@ Only tested:
   resistance, doesn't hurry along the far side of a wall, and breaks barriers in turn.
 - That the grain, its size and the seed shape the masks, that the ground is quicker near a start,
   and that barriers and protected shapes slow the front.
+- That a large start goes all over from the first, and that frost does so in strokes.
 - How a sealed area's pixels are spread among the open ones, including that a small one overlaps the
   end of the open picture, from whichever side it's entered. That's only tested with one sealed
   area. With several, a small one may vanish at once (see REVIEWS.md).

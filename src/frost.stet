@@ -2,6 +2,7 @@
 // fills the gaps between them, as frost does on a window.
 import math { tau }
 import random
+import ./ranking { Pixel }
 import ./shapes { Canvas, Length }
 
 // Lengths are in grains. A branch's `offshoots` are as long as what's left of it, times `spread`.
@@ -15,7 +16,13 @@ const ferns_per_grain = 70
 const fork_angle = tau / 6.0  // Ice is hexagonal.
 
 // A fern stops where it meets an earlier one, so the first grow large and the rest fill the gaps.
-pub fn scratch(edit resistance: [F32], canvas: Canvas, size: Length, seed: u64) {
+pub fn scratch(
+  edit resistance: [F32],
+  canvas: Canvas,
+  size: Length,
+  seed: u64,
+  large_starts: [Pixel],
+) {
   require resistance.size == canvas.area()
 
   var pane = Pane {
@@ -25,17 +32,29 @@ pub fn scratch(edit resistance: [F32], canvas: Canvas, size: Length, seed: u64) 
     is_frozen: List.filled(canvas.area(), false),
   }
 
-  for _ in 0..ferns_per_grain * canvas.area() / (size * size) {
-    for (pixel, part) in pane.next_fern() {
-      resistance[pixel] = min(resistance[pixel], part.resistance)
+  var is_in_start = List.filled(canvas.area(), false)
+  for pixel in large_starts { is_in_start[pixel] = true }
+  for number in 0..ferns_per_grain * canvas.area() / (size * size) {
+    for (pixel, part, from_root) in pane.next_fern() {
+      delay = if is_in_start[pixel] { delay_in_start(number, from_root) } else { 0.0 }
+      resistance[pixel] = min(resistance[pixel], part.resistance + delay)
       pane.is_frozen[pixel] = true
     }
   }
 }
 
+// A start's pixels go in the order of their resistance, so all the stems in a large one would tie.
+// This has its ferns sprout one after another, and grow from their roots. A fern grows by a pixel
+// while five more sprout, which leaves enough strokes to be all over, and few as short as dots.
+// The delay levels off, so that even a late barb is ahead of most of the bare glass.
+fn delay_in_start(fern: Int, from_root: F64) -> F32 {
+  moment = F64(fern) + 5.0 * from_root
+  F32(0.25 * moment / (moment + 3_000.0))
+}
+
 type Pane { canvas: Canvas, size: F64, rng: random.Rng, is_frozen: List<Bool> }
-type Fern = List<(Int, Part)>  // Its pixels, and what's at each.
-data Tip { x: F64, y: F64, heading: F64 }
+type Fern = List<(Int, Part, F64)>  // Its pixels, what's at each, and how far it is from the root.
+data Tip { x: F64, y: F64, heading: F64, from_root: F64 = 0.0 }
 
 fn Pane.next_fern(edit self) -> Fern {
   root = Tip {
@@ -56,10 +75,11 @@ fn Pane.grow(edit self, edit fern: Fern, part: Part, root: Tip, length: F64) {
   while grown < length {
     // The front only moves across or down, so each step is made of one move each way.
     tip.x += tip.heading.cos()
-    fern.push((@free_pixel(tip) else return, part))
+    fern.push((@free_pixel(tip) else return, part, tip.from_root))
     tip.y += tip.heading.sin()
-    fern.push((@free_pixel(tip) else return, part))
+    fern.push((@free_pixel(tip) else return, part, tip.from_root))
     tip.heading += bend
+    tip.from_root += 1.0
     grown += 1.0
 
     if grown >= next_fork and part.offshoots is some(offshoot) {
@@ -82,7 +102,7 @@ fn Pane.free_pixel(self, tip: Tip) -> Int? {
 
 test "ferns cover part of the picture, and only make it faster" {
   var resistance = List.filled(200 * 200, F32(1))
-  scratch(edit resistance, Canvas { width: 200, height: 200 }, 100, 1)
+  scratch(edit resistance, Canvas { width: 200, height: 200 }, 100, 1, [])
   expect resistance.all(time => 0.0 < time <= 1.0)
   expect 2_000 < resistance.count(time => time < 1.0) < 20_000
 }

@@ -137,8 +137,8 @@ fn arrivals_for(scene: Scene, zones: [Zone]) -> Arrivals {
   claim succeeds or not meaning.has_usable_marks(scene)
 
   is_barrier = barrier_map(scene)
-  starts = start_pixels(scene, is_barrier)
-  front.spread(terrain_for(scene, starts, zones, is_barrier), starts)
+  starts = starts_of(scene, is_barrier)
+  front.spread(terrain_for(scene, starts, zones, is_barrier), starts.pixels)
 }
 
 fn mark_sealed(edit zones: [Zone], arrivals: Arrivals) {
@@ -255,16 +255,19 @@ fn barrier_map(scene: Scene) -> List<Bool> {
   is_barrier
 }
 
-fn start_pixels(scene: Scene, is_barrier: [Bool]) -> List<Pixel> {
+// `are_points` says whether each `start` line starts just one pixel.
+data Starts { pixels: List<Pixel>, are_points: Bool }
+
+fn starts_of(scene: Scene, is_barrier: [Bool]) -> Starts {
   proved require maps_barriers(is_barrier, scene)
-  claim if succeeds { result.all_distinct(pixel => pixel) }
+  claim if succeeds { result.pixels.all_distinct(pixel => pixel) }
   claim if succeeds {
-    every pixel: Pixel { result.has(pixel) == meaning.is_start(scene, pixel) }
+    every pixel: Pixel { result.pixels.has(pixel) == meaning.is_start(scene, pixel) }
   }
 
   claim succeeds or not meaning.has_usable_marks(scene)
 
-  var starts = Region(scene.canvas.area())
+  var starts = Region(scene.canvas.area()), are_points = true
   for number, mark in scene.starts {
     invariant every pixel: Pixel {
       starts.pixels.has(pixel)
@@ -278,21 +281,23 @@ fn start_pixels(scene: Scene, is_barrier: [Bool]) -> List<Pixel> {
     }
 
     starts.add(free)
+    if free.size > 1 { are_points = false }
   }
 
-  starts.pixels
+  Starts { pixels: starts.pixels, are_points }
 }
 
 fn terrain_for(
   scene: Scene,
-  starts: [Pixel],
+  starts: Starts,
   zones: [Zone],
   take is_barrier: List<Bool>,
 ) -> Terrain {
   claim result.canvas == scene.canvas and result.is_barrier == is_barrier
 
-  var resistance = scene.grain.resistance(scene.canvas)
-  kindling.kindle(edit resistance, scene.canvas, starts, scene.grain.size)
+  large_starts: [Pixel] = if starts.are_points { [] } else { starts.pixels }
+  var resistance = scene.grain.resistance(scene.canvas, large_starts)
+  kindling.kindle(edit resistance, scene.canvas, starts.pixels, scene.grain.size)
   for pixel, zone in zones {
     if is_barrier[pixel] { resistance[pixel] *= barrier_drag }
     if zone is :protected(_) { resistance[pixel] *= protected_drag }

@@ -129,7 +129,7 @@ test "the part of a start that's under a barrier starts nothing" {
 
 test "starts that overlap take no more room than the picture" {
   described = scene.parse("size 10 1\nframes 1\n" + "start rectangle 0 0 10 1\n".repeat(50))
-  expect start_pixels(described, barrier_map(described)).size == 10
+  expect starts_of(described, barrier_map(described)).pixels.size == 10
 }
 
 test "a sealed area is eaten from its barrier inward" {
@@ -181,7 +181,8 @@ test "the grain, its size and the seed each shape the masks" {
 
 test "plain ground has the grain's resistance, except that it's quicker near a start" {
   described = scene.parse("size 60 1\nframes 1\nstart point 0 0\ngrain smoke 20\nseed 3")
-  terrain = terrain_for(described, [0], List.filled(60, Zone.open), List.filled(60, false))
+  starts = Starts { pixels: [0], are_points: true }
+  terrain = terrain_for(described, starts, List.filled(60, Zone.open), List.filled(60, false))
   plain = described.grain.resistance(described.canvas)
   expect terrain.resistance[7..] == plain[7..]
   expect terrain.resistance[0] < plain[0] / 100.0
@@ -454,4 +455,13 @@ test "in any grain, a large start goes all over from the first, in strokes or pa
     gone = Set.of(order[..500].map(pixel => Int(pixel)))
     expect gone.count(pixel => [-241, -1, 1, 241].any(step => gone.has(pixel + step))) > 450
   }
+}
+
+test "points keep the grain's own resistance, however many there are" {
+  points = List.filled_by(64, pixel => "start point {pixel % 8} {pixel / 8}\n").join("")
+  described = scene.parse("size 8 8\nframes 1\ngrain frost 2\n{points}")
+  is_barrier = barrier_map(described)
+  starts = starts_of(described, is_barrier)
+  expect terrain_for(described, starts, protected_zones(described), is_barrier).resistance
+    == described.grain.resistance(described.canvas)
 }
