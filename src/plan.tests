@@ -465,3 +465,32 @@ test "points keep the grain's own resistance, however many there are" {
   expect terrain_for(described, starts, protected_zones(described), is_barrier).resistance
     == described.grain.resistance(described.canvas)
 }
+
+test "a ring's inside fades over all the sealed frames, beside a larger sealed area" {
+  described = scene.parse("""
+    size 320 180
+    frames 24
+    grain {each(grain.Material.all).name}
+    start point 0 90
+    barrier ring 53 40 13 1
+    barrier line 1 240 0 240 179
+    at 23 unprotected
+    """)
+  planned = Plan(described)
+  expect report.describe(described, planned).lines()[23..] == [
+    "   23       2505      57600",
+    "   24          0      57600",
+    "sealed areas: frames 18 to 23",
+  ]
+
+  inside = planned.dissolve.ranking.order.filter(
+    pixel => planned.zones[pixel] is :sealed and pixel % 320 < 240
+  )
+  gone = List.filled_by(7, i => {
+    mask = planned.dissolve.mask(17 + i)
+    inside.count(pixel => mask[pixel])
+  })
+
+  expect gone[0] == 0 and gone[6] == inside.size
+  for i in 1..7 { expect 0 < gone[i] - gone[i - 1] <= inside.size / 3 }
+}
