@@ -494,3 +494,109 @@ test "a ring's inside fades over all the sealed frames, beside a larger sealed a
   expect gone[0] == 0 and gone[6] == inside.size
   for i in 1..7 { expect 0 < gone[i] - gone[i - 1] <= inside.size / 3 }
 }
+
+// A slow model of a sealed area. Its depth is how many separate barriers it's behind. `rim` has the
+// pixels around its floor, and `walls` all the pixels of the barriers that those are in.
+data Room { depth: Int, floor: List<Int>, rim: List<Int>, walls: List<Int> }
+
+// The pixels that are joined to these by pixels of the same kind, and the pixels around those.
+fn joined_to(seeds: [Int], width: Int, is_barrier: [Bool]) -> (List<Int>, List<Int>) {
+  var joined = Set.of(seeds), around = Set<Int>(), to_visit = copy seeds
+  while to_visit.pop() is some(pixel) {
+    for other in [pixel - width, pixel - 1, pixel + 1, pixel + width] {
+      is_in_line = other % width == pixel % width or other / width == pixel / width
+      if not (0 <= other < is_barrier.size and is_in_line) { continue }
+      if is_barrier[other] != is_barrier[pixel] {
+        _ = around.add(other)
+      } else if joined.add(other) {
+        to_visit.push(other)
+      }
+    }
+  }
+
+  (joined.keys(), around.keys())
+}
+
+// The sealed areas of a scene that starts from one point.
+fn rooms_of(described: Scene) -> List<Room> {
+  (width, is_barrier) = (described.canvas.width, barrier_map(described))
+  var rooms = List<Room>(), seen = Set<Int>(), depth = 0
+  var doors = starts_of(described, is_barrier).pixels.map(pixel => Int(pixel))
+  while not doors.is_empty() {
+    for door in replace(edit doors, []) {
+      if seen.has(door) { continue }
+      (floor, rim) = joined_to([door], width, is_barrier)
+      (walls, beyond) = joined_to(rim, width, is_barrier)
+      seen.extend(floor)
+      doors.append(beyond)
+      if depth > 0 { rooms.push(Room { depth, floor, rim, walls }) }
+    }
+
+    depth += 1
+  }
+
+  rooms
+}
+
+type Across = Int where 8 <= it <= 63
+type Down = Int where 0 <= it <= 31
+type Radius = Int where 2 <= it <= 7
+
+// A thin ring's pixels only meet at their corners, so two that cross share parts of their rims.
+data Hoop { x: Across, y: Down, radius: Radius, is_double: Bool }
+type Hoops = List<Hoop> where 1 <= it.size <= 5
+
+fn Hoop.text(self) -> Text {
+  inner = if @is_double { "\nbarrier ring {@x} {@y} {@radius / 2} 1" } else { "" }
+  "barrier ring {@x} {@y} {@radius} 1{inner}"
+}
+
+test "each sealed area fades while sealed areas go, and after any that it lies behind" (
+  material: grain.Material,
+  seed: u32,
+  hoops: Hoops,
+  wall: Across,
+) {
+  described = scene.parse("""
+    size 64 32
+    frames 2
+    grain {material.name}
+    seed {seed}
+    start point 0 16
+    {hoops.map(hoop => hoop.text()).join("\n")}
+    barrier line 1 {wall} 0 {wall} {each(0, 31)}
+    at 1 unprotected
+    """)
+  planned = Plan(described)
+  var ranks = List.filled(64 * 32, 0)
+  for rank, pixel in planned.dissolve.ranking.order { ranks[pixel] = rank }
+  is_sealed = planned.dissolve.ranking.order.map(pixel => planned.zones[pixel] is :sealed)
+  first = is_sealed.find(true) else return
+  span = (is_sealed.find_last_where(is_so => is_so) else first) + 1 - first
+
+  rooms = rooms_of(described)
+  for room in rooms {
+    own = room.floor.map(pixel => ranks[pixel]).sorted()
+    walls = Set.of(room.walls)
+    for other in rooms {
+      if other.depth < room.depth and other.walls.any(pixel => walls.has(pixel)) {
+        expect other.floor.all(pixel => ranks[pixel] < own[0])
+      }
+    }
+
+    // Rushed areas are left out by the schedule, and these are the ticket's other exceptions.
+    may_wait = room.rim.any(pixel => planned.zones[pixel] is :open and ranks[pixel] > first)
+    if room.depth > 1 or may_wait or own.size < 12 { continue }
+
+    // The pixels of a barrier that stands in the area may take some of its turns.
+    standing = room.walls.count(pixel => planned.zones[pixel] is :sealed)
+    thirds = List.filled_by(3, third => own.count(rank => (rank - first) * 3 / span == third))
+    inner = rooms.filter(other => other.depth > 1).sum(other => other.floor.size)
+    if inner == 0 {
+      expect thirds.all(lost => own.size / 4 - 1 - standing <= lost <= (own.size + standing) / 2)
+    } else if inner < span / 8 {
+      // It may have to make way, and be gone for the last quarter.
+      expect thirds.all(lost => lost <= (own.size + standing) * 2 / 3)
+    }
+  }
+}
