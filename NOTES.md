@@ -1,7 +1,11 @@
 # Notes
 
 ## Open questions
-None.
+- How should an area share its time with one that lies behind it? It's asked to fade across the
+  sealed frames, and to be gone before the other begins, and it can't do both in full. For now it
+  leaves the one behind its share by size, but no more than the last quarter unless the schedule
+  needs more. So the inside of a double ring may go in a frame or two, and so may a thin strip in
+  front of a large area, which the ticket doesn't list among those that may go quickly.
 
 ## Rules that must always hold
 1. Each frame has lost exactly as many pixels as I scheduled, and the final frame has lost them all.
@@ -9,7 +13,7 @@ None.
 3. My protected shapes go only after everything else, in the order of their lines, or the scene is
    refused.
 4. An area that my barriers seal off is gone before the final frame, which means in the frame before
-   it.
+   it. It goes after any area that it lies behind.
 5. The front goes around my barriers, and doesn't leak through them while they hold. No hole opens
    behind one before the front gets there, unless rule 4 leaves no time to wait.
 6. The gray master and the frames show the same dissolve.
@@ -41,10 +45,12 @@ None.
   It gets the same suggestion, unless it has only one frame.
 - Protection wins inside a sealed area, so a protected shape there may last until the final frame.
 - A pixel that protected shapes share goes with the later one.
-- A sealed area that's under a quarter of the open picture's size overlaps the end of it, so that it
-  doesn't vanish at once. It still waits for the front to eat through its barrier.
-- An area behind two separate barriers goes after the area between them.
-- A sealed area is eaten from its barrier inward.
+- Sealed areas that together are under a quarter of the open picture's size overlap the end of it,
+  so that they don't vanish at once. Each still waits for the front to eat through its barrier, and
+  then catches up, without stopping the others.
+- A barrier that stands in a sealed area goes with that area.
+- Where sealed areas adjoin, all that's behind a second barrier goes in one order, the front's, and
+  after all of those that are behind just one.
 - A protected shape slows the front, so that it tends to go from its rim inward. It doesn't seal
   anything off: the front passes under it unseen, and comes out on the other side.
 - The ground within about a third of a grain of a start is quicker, and that reaches behind a

@@ -52,6 +52,12 @@ unprotected by then, the area is rushed: it goes early, and some of the open pic
 final frame. The report says so, and suggests the cure, such as `at 23 unprotected` for 24 frames.
 If that frame already has an `at`, replace it.
 
+Each sealed area fades across the frames in which sealed areas go, from its barrier inward, whatever
+its size. **An area may still go quickly if it's rushed, waits for the front, or lies behind
+another.** It lies behind another if it's behind two separate barriers, and it then goes after the
+area between them. That one makes way: it leaves up to the last quarter of those frames, or more if
+what's behind it needs more. So a thin strip in front of a large area goes quickly too.
+
 Barriers that touch are one barrier. So a block on the back of a wall is eaten through the wall,
 ahead of the area around it. To prevent that, leave a gap between them. One pixel is enough.
 
@@ -129,7 +135,7 @@ earlier shape is refused as a mistake in the wording.
 
 On four cores, 96 frames of 1920 by 1080 take about 3 seconds, and 48 of 3840 by 2160 about 13.
 Replacing as many earlier masks adds about a second, since each is read first. A run needs some 20
-to 35 bytes of memory for each pixel.
+to 40 bytes of memory for each pixel, or 50 with millions of sealed areas.
 
 Reading and stretching a 4K matte takes under a second, and it keeps a byte for each of its pixels.
 That goes for each part of a shape too: 48 such mattes add about 10 seconds and 400 MB at 4K.
@@ -171,8 +177,9 @@ Also proved:
 - A typed shape takes just the pixels of the picture that its formula covers.
 - A matte takes just the pixels that its paint overlaps, at any size, and the rules above hold for
   it as for any shape.
-- Within the open picture, within the sealed areas taken together, and within each protected shape,
-  pixels go in the order that the front reached them.
+- Within the open picture, within each sealed area, and within each protected shape, pixels go in
+  the order that the front reached them. A sealed area doesn't begin until any that it lies behind
+  is gone. Telling the areas apart, and which lies behind which, is only tested.
 - A scene that has been read is only refused for a shape or a part that covers none of the picture,
   a start that's under a barrier, amounts that can't be met, timing a shape with no pixels of its
   own, or more sealed pixels than go before the final frame.
@@ -193,9 +200,8 @@ Only tested:
 - That the grain, its size and the seed shape the masks, that the ground is quicker near a start,
   and that barriers and protected shapes slow the front.
 - That a large start goes all over from the first, and that frost does so in strokes.
-- How a sealed area's pixels are spread among the open ones, including that a small one overlaps the
-  end of the open picture, from whichever side it's entered. That's only tested with one sealed
-  area. With several, a small one may vanish at once (see REVIEWS.md).
+- How fast each sealed area goes, among the others and the open picture, including that small ones
+  overlap the end of the open picture, from whichever side they're entered.
 - That the front only comes out from under a protected shape once it has got there.
 - Reading the scene, the even pace between amounts, that mistakes are refused and with what message,
   and the printed report, including its warning of a rushed sealed area and that the suggestion
@@ -212,5 +218,5 @@ Only tested:
 - The saved files, which a script checks against the rules above at 1920 by 1080, and saving through
   crashes, disk failures and two runs at once.
 
-That the front reaches every pixel, in a finite time, is checked on every run. How the grains look
-was judged by eye.
+That the front reaches every pixel, in a finite time, and that the sealed areas aren't all left
+waiting for each other, is checked on every run. How the grains look was judged by eye.

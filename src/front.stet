@@ -12,38 +12,21 @@ pub data Terrain { canvas: Canvas, resistance: List<F32>, is_barrier: List<Bool>
   where resistance.size == canvas.area(), is_barrier.size == canvas.area()
 
 // `turns` says for each pixel how many others the front reached before it. The first `unsealed`
-// were reached while every barrier still held.
-pub data Arrivals { turns: List<u32>, unsealed: Size }
+// were reached while every barrier still held, and the first `outer` by crossing one at most.
+pub data Arrivals { turns: List<u32>, unsealed: Size, outer: Size }
 
 pub fn Arrivals.is_sealed(self, pixel: Int) -> Bool { @turns[pixel] >= @unsealed }
 
-// Says for each sealed pixel in which turn the front ate the barrier pixel that let it in. For any
-// other pixel, that's its own turn.
-pub fn Arrivals.entries(self, canvas: Canvas) -> List<u32> {
-  require @turns.size == canvas.area()
-  claim @is_entered_by(result, canvas)
+pub fn Arrivals.is_inner(self, pixel: Int) -> Bool { @turns[pixel] >= @outer }
 
-  // The earliest way in counts, from whichever side it comes.
-  claim every pixel in 0..@turns.size {
-    not @is_sealed(pixel) or @has_earliest_entry(result, canvas, pixel)
-  }
-
-  sealed = List.filled_by(@turns.size, pixel => Pixel(pixel)).filter(pixel => @is_sealed(pixel))
-  in_turn = sealed.sorted_by(pixel => @turns[pixel])
-  var entries = @turns
-  for done, pixel in in_turn {
-    invariant every earlier in in_turn[..done] { @has_earliest_entry(entries, canvas, earlier) }
-
-    for from in neighbors(canvas, pixel) {
-      if @turns[from] < @turns[pixel] { entries[pixel] = min(entries[pixel], entries[from]) }
-    }
-  }
-
-  entries
+pub fn Arrivals.sealed_in_turn(self) -> List<Pixel> {
+  var sealed = List.filled_by(@turns.size, pixel => Pixel(pixel)).filter(pixel => @is_sealed(pixel))
+  sealed.sort_by_int(pixel => Int(@turns[pixel]))
+  sealed
 }
 
 // The pixel itself stands in for any that would be off the picture.
-fn neighbors(canvas: Canvas, pixel: Int) -> [Int; 4] {
+pub fn neighbors(canvas: Canvas, pixel: Int) -> [Int; 4] {
   require 0 <= pixel < canvas.area()
   claim every other in result { other == pixel or canvas.are_neighbors(other, pixel) }
   claim every other in 0..canvas.area() {
@@ -99,6 +82,7 @@ pub fn spread(terrain: Terrain, starts: [Pixel]) -> Arrivals {
 
   front.advance(terrain)
   unsealed = front.reached
+  var outer = unsealed
   spec before_breaking = front.turns
   while not front.held_back.is_empty() {
     invariant every pixel, turn in before_breaking {
@@ -107,10 +91,11 @@ pub fn spread(terrain: Terrain, starts: [Pixel]) -> Arrivals {
 
     front.break_through(terrain)
     front.advance(terrain)
+    if outer == unsealed { outer = front.reached }
   }
 
   if front.turns.size != area or front.reached != area { panic("every pixel joins a start") }
-  Arrivals { turns: front.turns, unsealed }
+  Arrivals { turns: front.turns, unsealed, outer }
 }
 
 const not_reached = u32.max_value()

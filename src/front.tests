@@ -35,12 +35,6 @@ test "one barrier behind another gives way later" {
   expect spread_over([".#.#S#...."]).turns[0] == 9
 }
 
-test "a sealed pixel's entry is the turn of the barrier pixel that let the front in" {
-  arrivals = spread_over(["..#S..#.."])
-  expect arrivals.turns == [6, 5, 1, 0, 2, 3, 4, 7, 8]
-  expect arrivals.entries(Canvas { width: 9, height: 1 }) == [1, 1, 1, 0, 2, 3, 4, 4, 4]
-}
-
 test "the front is round where the resistance is even" {
   terrain = Terrain {
     canvas: Canvas { width: 101, height: 101 },

@@ -1,10 +1,13 @@
+import ./areas { Areas }
 import ./schedule { Keyframe }
+
+const no_areas = Areas { numbers: [], behind: [] }
 
 // The pixels go from right to left.
 fn wipe(pixels: Size, frames: Frame, keys: [Keyframe]) -> Dissolve {
   arrivals = List.filled_by(pixels, pixel => u32(pixels - pixel))
   Dissolve {
-    ranking: Ranking(arrivals, arrivals, List.filled(pixels, ranking.Zone.open), 0),
+    ranking: Ranking(arrivals, arrivals, List.filled(pixels, ranking.Zone.open), no_areas, 0),
     schedule: Schedule(frames, pixels, keys),
   }
 }

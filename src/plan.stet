@@ -1,6 +1,7 @@
 // Turns a scene into a dissolve.
 part proofs/plan
 
+import ./areas { Areas }
 import ./front { Arrivals, Terrain }
 import ./kindling
 import ./masks { Dissolve }
@@ -85,7 +86,10 @@ pub fn Plan.new(scene: Scene) -> Plan uses nothing {
 
   claim if succeeds {
     last arrivals_for returned found
-      and ranking.is_in_arrival_order(result.dissolve.ranking.order, found.turns, result.zones)
+      and last Areas.new returned told
+      and ranking.is_in_arrival_order(
+        result.dissolve.ranking.order, found.turns, result.zones, told,
+      )
   }
 
   claim if succeeds { result.dissolve.ranking.spares(result.zones) }
@@ -115,28 +119,30 @@ pub fn Plan.new(scene: Scene) -> Plan uses nothing {
   tally = Tally(zones, scene.protected.size)
   proof tallies_the_scene(tally, zones, scene)
   timing = schedule_for(scene, tally)
-  arrivals = arrivals_for(scene, zones)
+  is_barrier = barrier_map(scene)
+  arrivals = arrivals_for(scene, zones, is_barrier)
   mark_sealed(edit zones, arrivals)
   proof finds_what_is_sealed(arrivals, scene)
 
   prove zones.count(zone => zone is :sealed) == meaning.sealed_count(scene)
   deadline = timing.gone[scene.frames - 1]
-  entries = arrivals.entries(scene.canvas)
-  ranked = Ranking(arrivals.turns, entries, zones, deadline) catch sealed {
+  sealed_areas = Areas(arrivals, scene.canvas, is_barrier)
+  entries = sealed_areas.entries(arrivals, scene.canvas)
+  ranked = Ranking(arrivals.turns, entries, zones, sealed_areas, deadline) catch sealed {
     fail no_time_for(sealed.pixels, deadline, scene.frames)
   }
 
-  proof ranks_by_steps(ranked, zones, arrivals, scene)
-  proof ranks_after_entries(ranked, zones, arrivals, entries, scene, deadline)
+  proof ranks_by_steps(ranked, zones, arrivals, sealed_areas, scene)
+  proof ranks_after_entries(ranked, zones, arrivals, sealed_areas, entries, scene, deadline)
   Plan { dissolve: Dissolve { ranking: ranked, schedule: timing }, zones }
 }
 
-fn arrivals_for(scene: Scene, zones: [Zone]) -> Arrivals {
+fn arrivals_for(scene: Scene, zones: [Zone], is_barrier: [Bool]) -> Arrivals {
+  proved require maps_barriers(is_barrier, scene)
   claim if succeeds { follows_barriers(result, scene) }
   claim if succeeds { last front.spread returned spread and result == spread }
   claim succeeds or not meaning.has_usable_marks(scene)
 
-  is_barrier = barrier_map(scene)
   starts = starts_of(scene, is_barrier)
   front.spread(terrain_for(scene, starts, zones, is_barrier), starts.pixels)
 }

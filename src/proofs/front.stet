@@ -57,25 +57,3 @@ spec fn is_one_step(canvas: Canvas, from: Int, to: Int) -> Bool {
     or (to == from + 1 and from % canvas.width + 1 < canvas.width)
     or (to - from).abs() == canvas.width
 }
-
-// Whether each entry is the pixel's own turn, or else the pixel is sealed, and has an earlier
-// neighbor that's either sealed too or was reached by that entry.
-pub spec fn Arrivals.is_entered_by(self, entries: [u32], canvas: Canvas) -> Bool {
-  entries.size == @turns.size and every pixel, turn in @turns {
-    entries[pixel] == turn
-      or (@is_sealed(pixel) and any from, earlier in @turns {
-        canvas.are_neighbors(from, pixel)
-          and earlier < turn
-          and (@is_sealed(from) or earlier <= entries[pixel])
-      })
-  }
-}
-
-// Whether the pixel's entry is no later than that of any neighbor that the front reached first.
-pub spec fn Arrivals.has_earliest_entry(self, entries: [u32], canvas: Canvas, pixel: Int) -> Bool {
-  entries.size == @turns.size and 0 <= pixel < @turns.size and every from, earlier in @turns {
-    if canvas.are_neighbors(from, pixel) and earlier < @turns[pixel] {
-      entries[pixel] <= entries[from]
-    }
-  }
-}

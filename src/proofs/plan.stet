@@ -124,9 +124,15 @@ proof fn keeps_up_with_steps(arrivals: Arrivals, scene: Scene, steps: Size) {
   if steps > 0 { keeps_up_with_steps(arrivals, scene, steps - 1) }
 }
 
-proof fn ranks_by_steps(ranked: Ranking, zones: [Zone], arrivals: Arrivals, scene: Scene) {
+proof fn ranks_by_steps(
+  ranked: Ranking,
+  zones: [Zone],
+  arrivals: Arrivals,
+  sealed_areas: Areas,
+  scene: Scene,
+) {
   require follows_barriers(arrivals, scene), ranked.order.size == zones.size
-  require ranking.is_in_arrival_order(ranked.order, arrivals.turns, zones)
+  require ranking.is_in_arrival_order(ranked.order, arrivals.turns, zones, sealed_areas)
   require every pixel, zone in zones {
     zone is :protected(_) or (zone is :sealed) == arrivals.is_sealed(pixel)
   }
@@ -138,12 +144,14 @@ proof fn ranks_after_entries(
   ranked: Ranking,
   zones: [Zone],
   arrivals: Arrivals,
+  sealed_areas: Areas,
   entries: [u32],
   scene: Scene,
   deadline: Size,
 ) {
-  require arrivals.is_entered_by(entries, scene.canvas), ranked.order.size == zones.size
-  require ranking.is_in_arrival_order(ranked.order, arrivals.turns, zones)
+  require sealed_areas.are_entered_by(entries, arrivals, scene.canvas)
+  require ranked.order.size == zones.size
+  require ranking.is_in_arrival_order(ranked.order, arrivals.turns, zones, sealed_areas)
   require ranking.waits_for_entries(
     ranked.order[..min(deadline, zones.size)],
     arrivals.turns,

@@ -1,0 +1,206 @@
+// Spreads each sealed area over the time in which sealed areas go. That time is counted in slots,
+// and each slot takes one pixel, which is either sealed or from the end of the open picture.
+part proofs/pacing
+
+import ./areas { Areas }
+import ./ranking { Pixel }
+
+// Mixes two lists that are each in the order of their arrivals. An area keeps that order, waits for
+// its entries and for any areas in front of it, and otherwise keeps its own pace. The open pixels
+// fill the slots that are left.
+pub fn interleave(
+  open: [Pixel],
+  sealed: [Pixel],
+  arrivals: [u32],
+  entries: [u32],
+  areas: Areas,
+) -> List<Pixel> {
+  proved require is_by_arrival(open, arrivals), is_by_arrival(sealed, arrivals)
+  claim is_permutation(result, open + sealed)
+  claim keeps_order(result, open, sealed, arrivals, areas)
+  claim waits(result, open, sealed, arrivals, entries)
+
+  slots = open.size + sealed.size
+  var queues = Queues(sealed, arrivals, areas)
+  var agenda = Agenda(paces_for(queues.all.map(queue => queue.left.size), areas.behind, slots))
+  for area, queue in queues.all {
+    invariant agenda.has_only_unblocked(queues)
+
+    if queues.can_go(area) { agenda.book(area, queue.left.size, 0) }
+  }
+
+  var mixed = List<Pixel>(), done = 0
+  while mixed.size < slots {
+    invariant 0 <= done <= open.size and mixed.size + queues.total() == done + sealed.size
+    invariant queues.fit(areas) and queues.are_by_arrival(arrivals)
+    invariant agenda.has_only_unblocked(queues)
+    invariant every pixel: Pixel {
+      mixed.count_of(pixel) + queues.count_of(pixel, areas)
+        == open[..done].count_of(pixel) + sealed.count_of(pixel)
+    }
+
+    invariant every queue in queues.all { queue.left.all(pixel => sealed.has(pixel)) }
+    invariant every pixel in mixed {
+      open[..done].has(pixel)
+        or (sealed.has(pixel)
+          and queues.may_follow(pixel, areas, arrivals)
+          and pixel < entries.size
+          and (done == open.size or entries[pixel] < arrivals[open[done]]))
+    }
+
+    invariant keeps_order(mixed, open, sealed, arrivals, areas)
+    invariant waits(mixed, open, sealed, arrivals, entries)
+
+    front = if done < open.size { Int(arrivals[open[done]]) } else { Int.max_value() }
+    agenda.let_in(front, mixed.size)
+    if done < open.size and not agenda.has_due(mixed.size) {
+      mixed.push(open[done])
+      done += 1
+      continue
+    }
+
+    area = agenda.next()
+    pixel = queues.all[area].left.last() else panic("only an area with pixels is booked")
+    if entries[pixel] >= front {
+      agenda.hold(area, entries[pixel])
+      continue
+    }
+
+    proof next_may_go(queues, area, areas, arrivals)
+    mixed.push(pixel)
+    queues.advance(area)
+    if queues.can_go(area) {
+      agenda.book(area, queues.all[area].left.size, mixed.size)
+    } else if areas.behind[area] is some(inner) and queues.can_go(inner) {
+      agenda.book(inner, queues.all[inner].left.size, mixed.size)
+    }
+  }
+
+  mixed
+}
+
+// An area's pixels that are left, with the next one last, and any area that lies behind it.
+data Queue { left: List<Pixel>, behind: u32? }
+
+// The lists have an item for each area. `in_front` counts the pixels that it's waiting for.
+type Queues { all: List<Queue>, in_front: List<Size> }
+  claim @in_front.size == @all.size
+  claim every area, count in @in_front { count == @all.sum(queue => queue.blocking(area)) }
+
+fn Queues.new(sealed: [Pixel], arrivals: [u32], areas: Areas) -> Queues {
+  proved require is_by_arrival(sealed, arrivals)
+  claim result.fit(areas) and result.total() == sealed.size
+  claim every pixel: Pixel { result.count_of(pixel, areas) == sealed.count_of(pixel) }
+  claim every queue in result.all { queue.left.all(pixel => sealed.has(pixel)) }
+  claim result.are_by_arrival(arrivals)
+
+  var queues = Queues {
+    all: areas.behind.map(behind => Queue { left: [], behind }),
+    in_front: List.filled(areas.behind.size, Size(0)),
+  }
+
+  for at, pixel in reverse sealed {
+    invariant queues.fit(areas) and queues.total() == sealed.size - at
+    invariant every other: Pixel {
+      queues.count_of(other, areas) == sealed[at..].count_of(other)
+    }
+
+    invariant every queue in queues.all { queue.left.all(other => sealed[at..].has(other)) }
+    invariant queues.are_by_arrival(arrivals)
+
+    queues.add(areas.numbers[pixel], pixel)
+  }
+
+  queues
+}
+
+fn Queues.add(edit self, area: Int, pixel: Pixel) {
+  @all[area].left.push(pixel)
+  if @all[area].behind is some(inner) { @in_front[inner] += 1 }
+}
+
+fn Queues.advance(edit self, area: Int) {
+  require not @all[area].left.is_empty()
+
+  _ = @all[area].left.pop()
+  if @all[area].behind is some(inner) { @in_front[inner] -= 1 }
+}
+
+fn Queues.can_go(self, area: Int) -> Bool {
+  @in_front[area] == 0 and not @all[area].left.is_empty()
+}
+
+// An area's pixels are due at even steps, over `span` slots from `first`.
+data Pace { pixels: Size, first: Size, span: Size }
+
+// The slot in which the next pixel is due, when this many are left.
+fn Pace.slot(self, left: Size) -> Int {
+  @first + Int(u64(@pixels - left) * u64(@span) / u64(@pixels)) + 1
+}
+
+// Each area is spread over all the slots, except that one in front of another has to make way.
+fn paces_for(sizes: [Size], behind: [u32?], slots: Size) -> List<Pace> {
+  var paces = sizes.map(pixels => Pace { pixels, first: 0, span: slots })
+  var in_front = List.filled(sizes.size, 0)
+  for area, size in sizes {
+    if behind[area] is some(inner) { in_front[inner] += size }
+  }
+
+  // An inner area gets its share by size, but only the last quarter, unless that's too few slots
+  // for it and the smaller inner areas.
+  all_areas = List.filled_by(sizes.size, area => area)
+  var needed = 0
+  for inner in all_areas.filter(area => in_front[area] > 0).sorted_by(area => sizes[area]) {
+    needed += sizes[inner]
+    share = Int(i128(slots) * sizes[inner] / (sizes[inner] + in_front[inner]))
+    paces[inner].span = min(share, max(slots / 4, needed))
+    paces[inner].first = slots - paces[inner].span
+  }
+
+  for area in all_areas {
+    if behind[area] is some(inner) { paces[area].span = paces[inner].first }
+  }
+
+  // Each begins a different part of a step late, or a crowd of tiny ones would all go at once.
+  with_pixels = all_areas.filter(area => sizes[area] > 0)
+  for place, area in with_pixels {
+    edit pace = paces[area]
+    pace.first += Int(i128(pace.span) * place / (with_pixels.size * i128(pace.pixels)))
+  }
+
+  paces
+}
+
+data Wait { until: Int, area: Int }
+
+fn is_sooner(a: Wait, b: Wait) -> Bool {
+  a.until < b.until or (a.until == b.until and a.area < b.area)
+}
+
+// An area that's `booked` waits for a slot, and one that's `held` waits for a turn of the front.
+type Agenda { paces: List<Pace>, booked: Heap<Wait>, held: Heap<Wait> }
+
+fn Agenda.new(take paces: List<Pace>) -> Agenda { Agenda { paces, booked: Heap(), held: Heap() } }
+
+// An area that's late joins the back of the line, so that it doesn't stop the others to catch up.
+fn Agenda.book(edit self, area: Int, left: Size, now: Size) {
+  @booked.push(Wait { until: max(@paces[area].slot(left), now), area }, is_sooner)
+}
+
+fn Agenda.hold(edit self, area: Int, entry: u32) {
+  @held.push(Wait { until: entry, area }, is_sooner)
+}
+
+// Books the areas whose entries come before this turn of the front.
+fn Agenda.let_in(edit self, front: Int, now: Size) {
+  while @held.peek() is some(wait) and wait.until < front {
+    @booked.push(Wait { until: now, area: wait.area }, is_sooner)
+    @held.pop(is_sooner)
+  }
+}
+
+fn Agenda.has_due(self, now: Size) -> Bool { @booked.peek() is some(wait) and wait.until <= now }
+
+fn Agenda.next(edit self) -> Int {
+  (@booked.pop(is_sooner) else panic("some area has nothing to wait for")).area
+}

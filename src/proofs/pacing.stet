@@ -1,0 +1,90 @@
+// Terms for the claims about the order in which `interleave` takes the pixels.
+part of pacing
+
+pub spec fn is_by_arrival(pixels: [Pixel], arrivals: [u32]) -> Bool {
+  pixels.all(pixel => pixel < arrivals.size) and every later in 0..pixels.size {
+    every earlier in 0..later { arrivals[pixels[earlier]] <= arrivals[pixels[later]] }
+  }
+}
+
+// Whether any two pixels of `mixed` come one from each list, or are in the order of their own kind.
+pub spec fn keeps_order(
+  mixed: [Pixel],
+  open: [Pixel],
+  sealed: [Pixel],
+  arrivals: [u32],
+  areas: Areas,
+) -> Bool {
+  mixed.all(pixel => pixel < arrivals.size) and every later in 0..mixed.size {
+    every earlier in 0..later {
+      (first, second) = (mixed[earlier], mixed[later])
+      (open.has(first) and sealed.has(second))
+        or (sealed.has(first) and open.has(second))
+        or (open.has(first) and open.has(second) and arrivals[first] <= arrivals[second])
+        or (sealed.has(first) and sealed.has(second) and areas.may_precede(first, second, arrivals))
+    }
+  }
+}
+
+// Whether a sealed pixel only comes before open ones that arrive after its entry.
+pub spec fn waits(
+  mixed: [Pixel],
+  open: [Pixel],
+  sealed: [Pixel],
+  arrivals: [u32],
+  entries: [u32],
+) -> Bool {
+  mixed.all(pixel => pixel < arrivals.size) and every later in 0..mixed.size {
+    every earlier in 0..later {
+      (first, second) = (mixed[earlier], mixed[later])
+      open.has(first)
+        or sealed.has(second)
+        or (first < entries.size and entries[first] < arrivals[second])
+    }
+  }
+}
+
+spec fn Queue.blocking(self, area: Int) -> Int {
+  if @behind is some(inner) and inner == area { @left.size } else { 0 }
+}
+
+spec fn Queues.total(self) -> Int { @all.sum(queue => queue.left.size) }
+
+spec fn Queues.count_of(self, pixel: Pixel, areas: Areas) -> Int {
+  is_numbered = pixel < areas.numbers.size and areas.numbers[pixel] < @all.size
+  if is_numbered { @all[areas.numbers[pixel]].left.count_of(pixel) } else { 0 }
+}
+
+// Whether each area has a queue, with only its own pixels.
+spec fn Queues.fit(self, areas: Areas) -> Bool {
+  @all.size == areas.behind.size and every area, queue in @all {
+    queue.behind == areas.behind[area]
+      and queue.left.all(pixel => pixel < areas.numbers.size and areas.numbers[pixel] == area)
+  }
+}
+
+spec fn Queues.are_by_arrival(self, arrivals: [u32]) -> Bool {
+  every queue in @all {
+    queue.left.all(pixel => pixel < arrivals.size) and every sooner in 0..queue.left.size {
+      every later in 0..sooner { arrivals[queue.left[sooner]] <= arrivals[queue.left[later]] }
+    }
+  }
+}
+
+// Whether all the pixels that are left may go after this one.
+spec fn Queues.may_follow(self, pixel: Pixel, areas: Areas, arrivals: [u32]) -> Bool {
+  every queue in @all {
+    queue.left.all(other => areas.may_precede(pixel, other, arrivals))
+  }
+}
+
+// Whether nothing is left in front of any area that's booked or held.
+spec fn Agenda.has_only_unblocked(self, queues: Queues) -> Bool {
+  @booked.items().all(wait => queues.in_front.get(wait.area) == 0)
+    and @held.items().all(wait => queues.in_front.get(wait.area) == 0)
+}
+
+proof fn next_may_go(queues: Queues, area: Int, areas: Areas, arrivals: [u32]) {
+  require queues.fit(areas), queues.are_by_arrival(arrivals), queues.in_front.get(area) == 0
+  claim if queues.all[area].left.last() is some(pixel) { queues.may_follow(pixel, areas, arrivals) }
+}
