@@ -201,7 +201,8 @@ Only tested:
   and that barriers and protected shapes slow the front.
 - That a large start goes all over from the first, and that frost does so in strokes.
 - How fast each sealed area goes, among the others and the open picture, including that small ones
-  overlap the end of the open picture, from whichever side they're entered.
+  overlap the end of the open picture, from whichever side they're entered. A script also checks
+  over a thousand areas at 1920 by 1080.
 - That the front only comes out from under a protected shape once it has got there.
 - Reading the scene, the even pace between amounts, that mistakes are refused and with what message,
   and the printed report, including its warning of a rushed sealed area and that the suggestion
@@ -214,6 +215,7 @@ Only tested:
   files, up to 9,001 parts at 1920 by 1080.
 - Which names are masks' names, how a header is spelled, that earlier masks are always recognized,
   and that anything else with such a name is refused, the first in alphabetical order.
+- That a folder is treated the same with any number of `/` and `/.` after its names.
 - That the same scene gives the same files, on one core or several.
 - The saved files, which a script checks against the rules above at 1920 by 1080, and saving through
   crashes, disk failures and two runs at once.
