@@ -34,12 +34,16 @@ pub fn interleave(
     invariant 0 <= done <= open.size and mixed.size + queues.total() == done + sealed.size
     invariant queues.fit(areas) and queues.are_by_arrival(arrivals)
     invariant agenda.has_only_unblocked(queues)
+
+    // No pixel is lost or taken twice.
     invariant every pixel: Pixel {
       mixed.count_of(pixel) + queues.count_of(pixel, areas)
         == open[..done].count_of(pixel) + sealed.count_of(pixel)
     }
 
     invariant every queue in queues.all { queue.left.all(pixel => sealed.has(pixel)) }
+
+    // Whatever has been taken may go before all that's left, so the order holds so far.
     invariant every pixel in mixed {
       open[..done].has(pixel)
         or (sealed.has(pixel)
@@ -87,6 +91,7 @@ type Queues { all: List<Queue>, in_front: List<Size> }
   claim @in_front.size == @all.size
   claim every area, count in @in_front { count == @all.sum(queue => queue.blocking(area)) }
 
+// `arrivals` is only for the claims.
 fn Queues.new(sealed: [Pixel], arrivals: [u32], areas: Areas) -> Queues {
   proved require is_by_arrival(sealed, arrivals)
   claim result.fit(areas) and result.total() == sealed.size
@@ -100,6 +105,7 @@ fn Queues.new(sealed: [Pixel], arrivals: [u32], areas: Areas) -> Queues {
   }
 
   for at, pixel in reverse sealed {
+    // The claims hold of the pixels from `at` on.
     invariant queues.fit(areas) and queues.total() == sealed.size - at
     invariant every other: Pixel {
       queues.count_of(other, areas) == sealed[at..].count_of(other)

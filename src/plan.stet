@@ -200,11 +200,7 @@ fn protected_zones(scene: Scene) -> List<Zone> {
   claim succeeds or not meaning.has_usable_marks(scene)
 
   var zones = List.filled(scene.canvas.area(), Zone.open)
-  for number, shape in scene.protected {
-    invariant protects_first(zones, scene, number)
-
-    protect(edit zones, shape.parts, u32(number), scene)
-  }
+  for number, shape in scene.protected { protect(edit zones, shape.parts, u32(number), scene) }
 
   zones
 }

@@ -1,21 +1,6 @@
 // Ties the lists that a plan is made from to the scene's own marks.
 part of plan
 
-// Whether the zones are what the first `count` protected shapes make them.
-spec fn protects_first(zones: [Zone], scene: Scene, count: Int) -> Bool {
-  zones.size == scene.canvas.area()
-    and count <= scene.protected.size
-    and every pixel, zone in zones {
-      last = if zone is :protected(number) { Int(number) } else { -1 }
-      zone is not :sealed
-        and last < count
-        and (last < 0 or meaning.is_in_shape(scene, scene.protected[last], pixel))
-        and every later in last + 1..count {
-          not meaning.is_in_shape(scene, scene.protected[later], pixel)
-        }
-    }
-}
-
 pub proof fn zones_ignore_parts(scene: Scene, other: Scene) {
   require meaning.protects_alike(scene, other)
   claim if protected_zones(scene) returns zones and protected_zones(other) returns again {
