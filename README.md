@@ -73,7 +73,7 @@ maximum. A matte with nothing painted is a mistake in the scene.
 A binary matte with Windows line ends would be read out of step. So one is refused as damaged if its
 header ends with a carriage return, the next byte is a line feed, and bytes are left after its last
 pixel when that line feed counts as a pixel's. That's all there is to go by. If no bytes are left,
-as when such a file has also lost its last byte, it's read out of step. A sound file that begins
+as when such a file has also lost its last byte, it's read out of step. An intact file that begins
 that way is refused if anything follows its pixels. Plain mattes may have any line ends.
 
 A matte of any size is stretched to fill the picture. It covers each pixel that your paint then
