@@ -1,12 +1,5 @@
 # Notes
 
-## Open questions
-- How should an area share its time with one that lies behind it? It's asked to fade across the
-  sealed frames, and to be gone before the other begins, and it can't do both in full. For now it
-  leaves the one behind its share by size, but no more than the last quarter unless the schedule
-  needs more. So the inside of a double ring may go in a frame or two, and so may a thin strip in
-  front of a large area, which the ticket doesn't list among those that may go quickly.
-
 ## Rules that must always hold
 1. Each frame has lost exactly as many pixels as I scheduled, and the final frame has lost them all.
 2. A pixel that's gone never comes back.
@@ -28,61 +21,58 @@
     just their pixels would. Lines without a name are never joined.
 
 ## Other rules
+
+### Amounts
 - The picture is whole just before frame 1, so frame 1 has already lost some, unless `at 1 0%` says
   otherwise.
 - Half a pixel in a percentage is rounded up. Between two amounts, a frame's total is rounded down.
 - Amounts may be in any order. One that goes back, repeats a frame, is after the final frame, is
   more than the picture or leaves something in the final frame is refused.
-- A barrier's own pixels aren't spared. The front eats them slowly, and doesn't come out of them.
-- Barriers that touch are one barrier, and a barrier's own pixels aren't an area that it seals off.
-- A sealed area goes after the open picture if the schedule has time for that. If not, it's rushed:
-  it goes as late as it can, and some of the open picture is left for the final frame. It may then
-  open behind a part of its barrier that's still whole, while the open front stands still.
-- The report says when sealed areas are rushed, which is when fewer pixels than `unprotected` are
-  gone in the frame before the final one. It gives the difference, and suggests `unprotected` for
-  that frame.
-- A scene that seals off more than goes before the final frame is refused, even if it has no `at`.
-  It gets the same suggestion, unless it has only one frame.
-- Protection wins inside a sealed area, so a protected shape there may last until the final frame.
-- A pixel that protected shapes share goes with the later one.
-- Sealed areas that together are under a quarter of the open picture's size overlap the end of it,
-  so that they don't vanish at once. Each still waits for the front to eat through its barrier, and
-  then catches up, without stopping the others.
-- A barrier that stands in a sealed area goes with that area.
-- Where sealed areas adjoin, all that's behind a second barrier goes in one order, the front's, and
-  after all of those that are behind just one.
-- A protected shape slows the front, so that it tends to go from its rim inward. It doesn't seal
-  anything off: the front passes under it unseen, and comes out on the other side.
-- The ground within about a third of a grain of a start is quicker, and that reaches behind a
-  barrier.
-- Inside a start, frost's ferns sprout one after another, in random places, and grow from their
-  roots. That's left out if every `start` line starts just one pixel, so a crowd of points in frost
-  may still begin from the top.
-- A shape that's wholly off the picture is refused, and so is a start that's wholly under a barrier.
-  If only part of a start is under one, that part starts nothing.
+
+### Shapes and the front
 - A line or a ring covers the pixels within half its width, and a polygon includes its outline and
-  is filled by the even-odd rule.
-- Coordinates and lengths are at most a million in size.
+  is filled by the even-odd rule. Coordinates and lengths are at most a million in size.
+- If only part of a start is under a barrier, that part starts nothing.
+- The ground within about a third of a grain of a start is quicker, even behind a barrier.
+- If any `start` line starts more than one pixel, frost's ferns sprout one after another within all
+  the starts, in random places, and grow from their roots. A crowd of points alone may begin from
+  the top.
+- A protected shape tends to go from its rim inward. A pixel goes with the last shape that protects
+  it, even in a sealed area, where it may last until the final frame.
+
+### Barriers and sealed areas
+- A barrier's own pixels are neither spared nor an area of their own. The front eats them slowly,
+  and doesn't come out of them. One that stands in a sealed area goes with that area.
+- Sealed areas go after the open picture, but overlap the end of it if together they're under a
+  quarter of its size. One that has waited for the front catches up without stopping the others.
+  Where they adjoin, all that's behind a second barrier goes in one order, the front's, and after
+  all of those that are behind just one.
+- A rushed area goes as late as it can, and the open front may stand still meanwhile. The report
+  gives how many pixels short of `unprotected` the frame before the final one is. A scene that has
+  no room for its sealed pixels is refused even if it has no `at`, with the report's suggestion
+  unless it has only one frame.
+
+### Wording and mistakes
 - A name's colon comes right after it, and is followed by a space. Any well-formed name will do,
   even `matte` or `unprotected`.
-- Mistakes in the wording come first. A bad or unknown name is one, and so is a line that returns to
-  an earlier shape. Then comes the first matte that can't be read, then the scene's other mistakes,
-  and then trouble with the folder.
-- Each part of a shape has to cover some of the picture. If several `protect` lines don't, the first
-  is named, whichever shape it's in.
+- A bad or unknown name is a mistake in the wording. After the wording, the first matte that can't
+  be read is reported ahead of the scene's other mistakes. If several `protect` lines cover none of
+  the picture, the first is named, whichever shape it's in.
+
+### Mattes
 - If the scene is reached by a link, its mattes are found from the link's folder.
-- Whatever follows a matte's last pixel is ignored, such as a second picture, unless it's a sign of
-  Windows line ends. A plain matte may have comments among its pixels too. One with no width or
-  height isn't a picture.
-- A matte that's refused for Windows line ends is told so even if, read out of step, it also has a
-  value above its maximum.
-- A binary matte's pixels begin after the one blank that follows its maximum. If a comment is
-  attached to the maximum, they begin after that comment's line.
-- A matte that's a hard link to a mask in the folder counts as that mask, and is refused. A copy
-  isn't.
+- A matte with no width or height isn't a picture.
+- A binary matte's pixels begin after the one blank that follows its maximum, or after the line of a
+  comment that's attached to the maximum. A plain matte may have comments among its pixels too.
+  Whatever follows the last pixel is ignored, such as a second picture, unless it's a sign of
+  Windows line ends, which are then reported ahead of any value above the maximum.
+
+### The folder
 - The masks' names are `master.ppm`, and `frame_00001.ppm` to `frame_65536.ppm` with five digits. On
   a disk that ignores case, they're those names in any case.
-- A link isn't a mask, even if it leads to one. Nor is a picture of a size that no scene can have.
+- A symbolic link isn't a mask, even if it leads to one. Nor is a picture of a size that no scene
+  can have.
+- A matte that's a hard link to a mask in the folder counts as that mask, but a copy doesn't.
 - A file that takes a mask's name while the masks are being saved is kept, and the run fails there.
   One that overwrites an earlier mask between its check and its removal is lost.
 - A run that's killed may leave a hidden, unfinished file, until a later run saves that frame.
