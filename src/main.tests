@@ -883,3 +883,149 @@ test "however a folder is spelled, a run does the same to it" (endings: [Endings
     expect run_into(".{first}/shot{second}/masks{last}", holding) == run_into("shot/masks", holding)
   })
 }
+
+test "a scene that was typed on Windows protects an oval, a ring, a line and a polygon"
+    with scenarios {
+  with_tool(() => {
+    lines = [
+      "\u{feff}# Typed on Windows",
+      "size 24 8",
+      "frames\t5",
+      "",
+      "start point 23 7",
+      "protect oval: ellipse 3 2 3 2",
+      "protect hoop: ring 10 2 2 1",
+      "protect cane: line 2 15 2 19 2  # three rows",
+      "protect wedge: polygon 10 5 14 5 12 7",
+      "at 1 unprotected",
+      "at 2 100% of oval",
+      "at 3 100% of hoop",
+      "at 4 100% of cane",
+    ]
+
+    write_file("typed.scene", lines.join("\r\n") + "\r\n")
+    expect run_command("typed.scene masks") == CommandResult {
+      stdout: """
+        frame    removed       gone
+            1        135        135
+            2         19        154
+            3         12        166
+            4         17        183
+            5          9        192
+        protected shape oval on line 6: frame 2
+        protected shape hoop on line 7: frame 3
+        protected shape cane on line 8: frame 4
+        protected shape wedge on line 9: frame 5
+
+        """,
+    }
+  })
+}
+
+test "an amount goes to the nearest pixel, and the frames between are rounded down" with scenarios {
+  with_tool(() => {
+    write_file(
+      "round.scene",
+      "size 10 1\nframes 7\ngrain smoke 3\nseed 5\nstart point 0 0\nat 4 25%\nat 2 4.9999%\n",
+    )
+
+    expect run_command("round.scene masks") == CommandResult {
+      stdout: """
+        frame    removed       gone
+            1          0          0
+            2          0          0
+            3          1          1
+            4          2          3
+            5          2          5
+            6          2          7
+            7          3         10
+
+        """,
+    }
+  })
+}
+
+test "an area behind two barriers is whole until the one between them is gone" with scenarios {
+  with_tool(() => {
+    write_file(
+      "nested.scene",
+      "size 14 1\nframes 14\nstart point 0 0\nbarrier point 3 0\nbarrier point 8 0\nprotect eye: point 12 0\n",
+    )
+
+    rows =
+      List.filled_by(14, i => "{i + 1}".pad_start(5) + "1".pad_start(11) + "{i + 1}".pad_start(11))
+    expect run_command("nested.scene masks") == CommandResult {
+      stdout: """
+        frame    removed       gone
+        {rows.join("\n")}
+        sealed areas: frames 5 to 13
+        protected shape eye on line 6: frame 14
+
+        """,
+    }
+
+    // Frame 9, read as a matte, covers the inner area and nothing else.
+    write_file(
+      "look.scene",
+      """
+        size 14 1
+        frames 2
+        start point 0 0
+        protect inner: rectangle 9 0 5 1
+        protect left-in-9: matte masks/frame_00009.ppm
+        at 1 unprotected
+        """,
+    )
+
+    expect run_command("look.scene looked") == CommandResult {
+      stdout: """
+        frame    removed       gone
+            1          9          9
+            2          5         14
+        protected shape inner on line 4: wholly inside later shapes
+        protected shape left-in-9 on line 5: frame 2
+
+        """,
+    }
+  })
+}
+
+test "a lost matte comes after the wording, and before the scene's other mistakes" with scenarios {
+  with_tool(() => {
+    (lines, exit_code, message) = each(
+      ("protect point 50 1\nbarrier matte lost.pgm", 2, "\"./lost.pgm\": no such file or folder"),
+      ("barrier matte lost.pgm\nframes 4", 1, "bad:5: frames is given twice"),
+    )
+
+    write_file("bad", "size 8 4\nframes 3\nstart point 0 0\n{lines}\n")
+    expect run_command("bad masks") == CommandResult { exit_code, stderr: "dissolve: {message}\n" }
+  })
+}
+
+test "a start is only refused if all of it is under a barrier" with scenarios {
+  with_tool(() => {
+    write_file(
+      "under.scene",
+      "size 8 4\nframes 3\nstart rectangle 0 0 4 1\nstart point 2 2\nbarrier line 1 2 0 2 3\n",
+    )
+
+    expect run_command("under.scene masks") == CommandResult {
+      exit_code: 1,
+      stderr: "dissolve: under.scene:4: that start is under a barrier\n",
+    }
+  })
+}
+
+test "a sharp bend in a barrier seals off a few stray pixels" with scenarios {
+  with_tool(() => {
+    write_file(
+      "bend.scene",
+      "size 960 540\nframes 1\nstart point 0 0\nbarrier line 1 100 100 800 400 120 200\n",
+    )
+
+    expect run_command("bend.scene masks") == CommandResult {
+      exit_code: 1,
+      stderr: "dissolve: bend.scene: barriers seal off 4px, but only 0px go before the final frame: schedule more by then, or add a start behind them\n",
+    }
+  })
+}
