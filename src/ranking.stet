@@ -82,9 +82,12 @@ pub spec fn waits_for_entries(
 
 pub data TooMuchSealed { pixels: Size }
 
-// Ranks the pixels of each zone by when the front arrived. The lists have an item for each pixel.
-// The sealed ones have to be among the first `deadline`. As far as that allows, each waits for the
-// open pixels that arrive by its entry, which is when the front ate into its barrier.
+// Ranks the open pixels, and those of each protected shape, by when the front arrived. Each sealed
+// area keeps that order too, but the areas go side by side, each at its own pace.
+//
+// The sealed pixels have to be among the first `deadline`. As far as that allows, each waits for
+// the open pixels that arrive by its entry, which is when the front ate into its barrier. The lists
+// have an item for each pixel.
 pub fn Ranking.new(
   arrivals: [u32],
   entries: [u32],
@@ -173,9 +176,8 @@ fn shape_number(zone: Zone) -> Int {
 }
 
 // The sealed pixels go after the open ones, or as late as the deadline lets them. Some open pixels
-// go beside them, so that a small pocket doesn't vanish in one frame, and so that a front that has
-// to finish after the deadline doesn't stand still. But a sealed pixel only goes ahead of an open
-// one that arrives by its entry if the deadline leaves no room for both.
+// go beside them. But a sealed pixel only goes ahead of an open one that arrives by its entry if
+// the deadline leaves no room for both.
 fn merge(
   open: [Pixel],
   sealed: [Pixel],
@@ -192,9 +194,20 @@ fn merge(
   claim pacing.waits(result[..min(deadline, result.size)], open, sealed, arrivals, entries)
 
   early = min(deadline - sealed.size, open.size)
-  for_pocket = early / 4 - sealed.size
-  for_front = if early < open.size { early / 24 } else { 0 }
-  alone = early - max(for_pocket, for_front)
+  alone = early - overlap(early, sealed.size, is_rushed: early < open.size)
   mixed = pacing.interleave(open[alone..early], sealed, arrivals, entries, areas)
   open[..alone] + mixed + open[early..]
+}
+
+// How many of the `early` open pixels, which go by the deadline, go beside the sealed ones. The two
+// fractions were chosen for how the dissolve looks, and no count depends on them.
+fn overlap(early: Size, sealed: Size, is_rushed: Bool) -> Size {
+  // By themselves, a few sealed pixels would vanish in one frame. So open ones make up their time
+  // to a quarter of the open picture's, which is several frames of a usual dissolve.
+  for_fading = early / 4 - sealed
+
+  // A front that has to finish after the deadline should creep on while the sealed pixels go. It
+  // keeps only a little for that, or an area would open before the front came near its barrier.
+  for_creeping = if is_rushed { early / 24 } else { 0 }
+  max(for_fading, for_creeping)
 }
