@@ -30,27 +30,45 @@ pub fn Areas.new(arrivals: Arrivals, canvas: Canvas, is_barrier: [Bool]) -> Area
   claim result.numbers.size == canvas.area()
 
   in_turn = arrivals.sealed_in_turn()
-  var behind = List<u32?>()
+  with_outer_areas(inner_areas(in_turn, arrivals, canvas), in_turn, arrivals, canvas, is_barrier)
+}
 
-  // An inner area's number is first spread over all the sealed pixels that adjoin it.
-  var inner = List.filled(canvas.area(), unnumbered)
+// Each number is spread over all the sealed pixels that adjoin its inner area, and not just its
+// own, which shows what's in front of it.
+data InnerAreas { numbers: List<u32>, count: Size }
+
+// Numbers the areas that are behind a second barrier, in the order that the front gets in.
+fn inner_areas(in_turn: [Pixel], arrivals: Arrivals, canvas: Canvas) -> InnerAreas {
+  var numbers = List.filled(canvas.area(), unnumbered), count = 0
   for pixel in in_turn {
-    if arrivals.is_inner(pixel) and inner[pixel] == unnumbered {
-      flood(edit inner, canvas, pixel, u32(behind.size), other => arrivals.is_sealed(other))
-      behind.push(none)
+    if arrivals.is_inner(pixel) and numbers[pixel] == unnumbered {
+      flood(edit numbers, canvas, pixel, u32(count), other => arrivals.is_sealed(other))
+      count += 1
     }
   }
 
+  InnerAreas { numbers, count }
+}
+
+// Numbers the areas that are behind just one barrier, after the inner ones.
+fn with_outer_areas(
+  inner: InnerAreas,
+  in_turn: [Pixel],
+  arrivals: Arrivals,
+  canvas: Canvas,
+  is_barrier: [Bool],
+) -> Areas {
   var numbers = List.filled(canvas.area(), unnumbered)
+  var behind: List<u32?> = List.filled(inner.count, none)
   for pixel in in_turn {
     if arrivals.is_inner(pixel) {
-      numbers[pixel] = inner[pixel]
+      numbers[pixel] = inner.numbers[pixel]
     } else if is_barrier[pixel] {
       from = front.neighbors(canvas, pixel).min_by(other => arrivals.turns[other])
       numbers[pixel] = numbers[from else panic("there are four")]
     } else if numbers[pixel] == unnumbered {
       flood(edit numbers, canvas, pixel, u32(behind.size), other => not is_barrier[other])
-      behind.push(if inner[pixel] == unnumbered { none } else { inner[pixel] })
+      behind.push(if inner.numbers[pixel] == unnumbered { none } else { inner.numbers[pixel] })
     }
   }
 

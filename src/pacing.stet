@@ -22,7 +22,7 @@ pub fn interleave(
 
   slots = open.size + sealed.size
   var queues = Queues(sealed, arrivals, areas)
-  var agenda = Agenda(paces_for(queues.all.map(queue => queue.left.size), areas.behind, slots))
+  var agenda = Agenda(paces_for(queues, areas, slots))
   for area, queue in queues.all {
     invariant agenda.has_only_unblocked(queues)
 
@@ -145,36 +145,42 @@ fn Pace.slot(self, left: Size) -> Int {
 }
 
 // Each area is spread over all the slots, except that one in front of another has to make way.
-fn paces_for(sizes: [Size], behind: [u32?], slots: Size) -> List<Pace> {
-  var paces = sizes.map(pixels => Pace { pixels, first: 0, span: slots })
-  var in_front = List.filled(sizes.size, 0)
-  for area, size in sizes {
-    if behind[area] is some(inner) { in_front[inner] += size }
-  }
+fn paces_for(queues: Queues, areas: Areas, slots: Size) -> List<Pace> {
+  var paces = queues.all.map(queue => Pace { pixels: queue.left.size, first: 0, span: slots })
+  put_inner_areas_last(edit paces, queues.in_front, slots)
+  make_way(edit paces, areas)
+  stagger(edit paces)
+  paces
+}
 
-  // An inner area gets its share by size, but only the last quarter, unless that's too few slots
-  // for it and the smaller inner areas.
-  all_areas = List.filled_by(sizes.size, area => area)
+// An inner area shares the slots by size with the pixels that are `in_front` of it. It gets only
+// the last quarter, so that those still fade, unless that's too few for it and the smaller ones.
+fn put_inner_areas_last(edit paces: [Pace], in_front: [Size], slots: Size) {
+  inner_areas = List.filled_by(paces.size, area => area).filter(area => in_front[area] > 0)
   var needed = 0
-  for inner in all_areas.filter(area => in_front[area] > 0).sorted_by(area => sizes[area]) {
-    needed += sizes[inner]
-    share = Int(i128(slots) * sizes[inner] / (sizes[inner] + in_front[inner]))
-    paces[inner].span = min(share, max(slots / 4, needed))
-    paces[inner].first = slots - paces[inner].span
+  for inner in inner_areas.sorted_by(area => paces[area].pixels) {
+    edit pace = paces[inner]
+    needed += pace.pixels
+    share = Int(i128(slots) * pace.pixels / (pace.pixels + in_front[inner]))
+    pace.span = min(share, max(slots / 4, needed))
+    pace.first = slots - pace.span
   }
+}
 
-  for area in all_areas {
-    if behind[area] is some(inner) { paces[area].span = paces[inner].first }
+// An area ends where the one behind it begins.
+fn make_way(edit paces: [Pace], areas: Areas) {
+  for area, behind in areas.behind {
+    if behind is some(inner) { paces[area].span = paces[inner].first }
   }
+}
 
-  // Each begins a different part of a step late, or a crowd of tiny ones would all go at once.
-  with_pixels = all_areas.filter(area => sizes[area] > 0)
+// Each area begins a different part of a step late, or a crowd of tiny ones would all go at once.
+fn stagger(edit paces: [Pace]) {
+  with_pixels = List.filled_by(paces.size, area => area).filter(area => paces[area].pixels > 0)
   for place, area in with_pixels {
     edit pace = paces[area]
     pace.first += Int(i128(pace.span) * place / (with_pixels.size * i128(pace.pixels)))
   }
-
-  paces
 }
 
 data Wait { until: Int, area: Int }
