@@ -14,15 +14,6 @@ pub fn Areas.is_behind(self, pixel: Int, other: Int) -> Bool {
   @behind[@numbers[other]] == @numbers[pixel]
 }
 
-// Whether one sealed pixel may go before another.
-pub spec fn Areas.may_precede(self, first: Int, second: Int, arrivals: [u32]) -> Bool {
-  0 <= first < min(@numbers.size, arrivals.size)
-    and 0 <= second < min(@numbers.size, arrivals.size)
-    and (@numbers[first] != @numbers[second] or arrivals[first] <= arrivals[second])
-    and @numbers[second] < @behind.size
-    and not @is_behind(first, second)
-}
-
 const unnumbered = u32.max_value()
 
 pub fn Areas.new(arrivals: Arrivals, canvas: Canvas, is_barrier: [Bool]) -> Areas {

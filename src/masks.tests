@@ -1,13 +1,15 @@
 import ./areas { Areas }
 import ./schedule { Keyframe }
+import ./survey { Survey }
 
 const no_areas = Areas { numbers: [], behind: [] }
 
 // The pixels go from right to left.
 fn wipe(pixels: Size, frames: Frame, keys: [Keyframe]) -> Dissolve {
-  arrivals = List.filled_by(pixels, pixel => u32(pixels - pixel))
+  turns = List.filled_by(pixels, pixel => u32(pixels - pixel))
+  survey = Survey { turns, entries: turns, areas: no_areas }
   Dissolve {
-    ranking: Ranking(arrivals, arrivals, List.filled(pixels, ranking.Zone.open), no_areas, 0),
+    ranking: Ranking(survey, List.filled(pixels, ranking.Zone.open), 0),
     schedule: Schedule(frames, pixels, keys),
   }
 }

@@ -4,24 +4,20 @@ part proofs/pacing
 
 import ./areas { Areas }
 import ./ranking { Pixel }
+import ./survey { Survey }
 
 // Mixes two lists that are each in the order of their arrivals. An area keeps that order, waits for
 // its entries and for any areas in front of it, and otherwise keeps its own pace. The open pixels
 // fill the slots that are left.
-pub fn interleave(
-  open: [Pixel],
-  sealed: [Pixel],
-  arrivals: [u32],
-  entries: [u32],
-  areas: Areas,
-) -> List<Pixel> {
-  proved require is_by_arrival(open, arrivals), is_by_arrival(sealed, arrivals)
+pub fn interleave(open: [Pixel], sealed: [Pixel], survey: Survey) -> List<Pixel> {
+  proved require is_by_arrival(open, survey), is_by_arrival(sealed, survey)
   claim is_permutation(result, open + sealed)
-  claim keeps_order(result, open, sealed, arrivals, areas)
-  claim waits(result, open, sealed, arrivals, entries)
+  claim keeps_order(result, open, sealed, survey)
+  claim waits(result, open, sealed, survey)
 
   slots = open.size + sealed.size
-  var queues = Queues(sealed, arrivals, areas)
+  areas = survey.areas
+  var queues = Queues(sealed, survey)
   var agenda = Agenda(paces_for(queues, areas, slots))
   for area, queue in queues.all {
     invariant agenda.has_only_unblocked(queues)
@@ -32,7 +28,7 @@ pub fn interleave(
   var mixed = List<Pixel>(), done = 0
   while mixed.size < slots {
     invariant 0 <= done <= open.size and mixed.size + queues.total() == done + sealed.size
-    invariant queues.fit(areas) and queues.are_by_arrival(arrivals)
+    invariant queues.fit(areas) and queues.are_by_arrival(survey)
     invariant agenda.has_only_unblocked(queues)
 
     // No pixel is lost or taken twice.
@@ -47,15 +43,15 @@ pub fn interleave(
     invariant every pixel in mixed {
       open[..done].has(pixel)
         or (sealed.has(pixel)
-          and queues.may_follow(pixel, areas, arrivals)
-          and pixel < entries.size
-          and (done == open.size or entries[pixel] < arrivals[open[done]]))
+          and queues.may_follow(pixel, survey)
+          and pixel < survey.turns.size
+          and (done == open.size or survey.entries[pixel] < survey.turns[open[done]]))
     }
 
-    invariant keeps_order(mixed, open, sealed, arrivals, areas)
-    invariant waits(mixed, open, sealed, arrivals, entries)
+    invariant keeps_order(mixed, open, sealed, survey)
+    invariant waits(mixed, open, sealed, survey)
 
-    front = if done < open.size { Int(arrivals[open[done]]) } else { Int.max_value() }
+    front = if done < open.size { Int(survey.turns[open[done]]) } else { Int.max_value() }
     agenda.let_in(front, mixed.size)
     if done < open.size and not agenda.has_due(mixed.size) {
       mixed.push(open[done])
@@ -65,12 +61,12 @@ pub fn interleave(
 
     area = agenda.next()
     pixel = queues.all[area].left.last() else panic("only an area with pixels is booked")
-    if entries[pixel] >= front {
-      agenda.hold(area, entries[pixel])
+    if survey.entries[pixel] >= front {
+      agenda.hold(area, survey.entries[pixel])
       continue
     }
 
-    proof next_may_go(queues, area, areas, arrivals)
+    proof next_may_go(queues, area, survey)
     mixed.push(pixel)
     queues.advance(area)
     if queues.can_go(area) {
@@ -91,14 +87,17 @@ type Queues { all: List<Queue>, in_front: List<Size> }
   claim @in_front.size == @all.size
   claim every area, count in @in_front { count == @all.sum(queue => queue.blocking(area)) }
 
-// `arrivals` is only for the claims.
-fn Queues.new(sealed: [Pixel], arrivals: [u32], areas: Areas) -> Queues {
-  proved require is_by_arrival(sealed, arrivals)
-  claim result.fit(areas) and result.total() == sealed.size
-  claim every pixel: Pixel { result.count_of(pixel, areas) == sealed.count_of(pixel) }
-  claim every queue in result.all { queue.left.all(pixel => sealed.has(pixel)) }
-  claim result.are_by_arrival(arrivals)
+fn Queues.new(sealed: [Pixel], survey: Survey) -> Queues {
+  proved require is_by_arrival(sealed, survey)
+  claim result.fit(survey.areas) and result.total() == sealed.size
+  claim every pixel: Pixel {
+    result.count_of(pixel, survey.areas) == sealed.count_of(pixel)
+  }
 
+  claim every queue in result.all { queue.left.all(pixel => sealed.has(pixel)) }
+  claim result.are_by_arrival(survey)
+
+  areas = survey.areas
   var queues = Queues {
     all: areas.behind.map(behind => Queue { left: [], behind }),
     in_front: List.filled(areas.behind.size, Size(0)),
@@ -112,7 +111,7 @@ fn Queues.new(sealed: [Pixel], arrivals: [u32], areas: Areas) -> Queues {
     }
 
     invariant every queue in queues.all { queue.left.all(other => sealed[at..].has(other)) }
-    invariant queues.are_by_arrival(arrivals)
+    invariant queues.are_by_arrival(survey)
 
     queues.add(areas.numbers[pixel], pixel)
   }

@@ -6,7 +6,8 @@ fn slots_for(open: Size, sizes: [Size], behind: [u32?], entries: [u32]) -> Text 
   for area, size in sizes { numbers.grow_by(size, u32(area)) }
   pixels = List.filled_by(numbers.size, pixel => Pixel(pixel))
   areas = Areas { numbers, behind }
-  interleave(pixels[..open], pixels[open..], pixels, numbers.map(area => entries[area]), areas)
+  survey = Survey { turns: pixels, entries: numbers.map(area => entries[area]), areas }
+  interleave(pixels[..open], pixels[open..], survey)
     .map(pixel => if pixel < open { "." } else { "{numbers[pixel]}" })
     .join("")
 }

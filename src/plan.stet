@@ -10,6 +10,7 @@ import ./ranking { Pixel, Ranking, Zone }
 import ./region { Region }
 import ./scene { Amount, Goal, Mark, Mistake, Percent, Scene }
 import ./schedule { Frame, Keyframe, PixelCount, Schedule }
+import ./survey { Survey }
 
 // A barrier's own pixels crumble after the front has come up against it. A protected shape is slow
 // enough that the front surrounds it first, so that it goes from its rim inward.
@@ -87,9 +88,10 @@ pub fn Plan.new(scene: Scene) -> Plan uses nothing {
   claim if succeeds {
     last arrivals_for returned found
       and last Areas.new returned told
-      and ranking.is_in_arrival_order(
-        result.dissolve.ranking.order, found.turns, result.zones, told,
-      )
+      and last Survey.new returned surveyed
+      and surveyed.turns == found.turns
+      and surveyed.areas == told
+      and ranking.is_in_arrival_order(result.dissolve.ranking.order, surveyed, result.zones)
   }
 
   claim if succeeds { result.dissolve.ranking.spares(result.zones) }
@@ -126,14 +128,14 @@ pub fn Plan.new(scene: Scene) -> Plan uses nothing {
 
   prove zones.count(zone => zone is :sealed) == meaning.sealed_count(scene)
   deadline = timing.gone[scene.frames - 1]
-  sealed_areas = Areas(arrivals, scene.canvas, is_barrier)
-  entries = sealed_areas.entries(arrivals, scene.canvas)
-  ranked = Ranking(arrivals.turns, entries, zones, sealed_areas, deadline) catch sealed {
+  spec reached = arrivals
+  survey = Survey(arrivals, scene.canvas, is_barrier)
+  ranked = Ranking(survey, zones, deadline) catch sealed {
     fail no_time_for(sealed.pixels, deadline, scene.frames)
   }
 
-  proof ranks_by_steps(ranked, zones, arrivals, sealed_areas, scene)
-  proof ranks_after_entries(ranked, zones, arrivals, sealed_areas, entries, scene, deadline)
+  proof ranks_by_steps(ranked, zones, reached, survey, scene)
+  proof ranks_after_entries(ranked, zones, reached, survey, scene, deadline)
   Plan { dissolve: Dissolve { ranking: ranked, schedule: timing }, zones }
 }
 

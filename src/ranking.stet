@@ -1,6 +1,6 @@
 // The order in which the pixels go.
-import ./areas { Areas }
 import ./pacing
+import ./survey { Survey }
 
 // A pixel's position in the picture, counted row by row.
 pub type Pixel = u32
@@ -39,22 +39,17 @@ pub spec fn Ranking.unseals_within(self, zones: [Zone], deadline: Int) -> Bool {
 
 // Whether the pixels of each zone are listed in the order that the front reached them. The sealed
 // ones need only be so within each area, and after any area that they lie behind.
-pub spec fn is_in_arrival_order(
-  pixels: [Pixel],
-  arrivals: [u32],
-  zones: [Zone],
-  areas: Areas,
-) -> Bool {
-  arrivals.size == zones.size
+pub spec fn is_in_arrival_order(pixels: [Pixel], survey: Survey, zones: [Zone]) -> Bool {
+  survey.turns.size == zones.size
     and pixels.all(pixel => pixel < zones.size)
     and every later in 0..pixels.size {
       every earlier in 0..later {
         (first, second) = (pixels[earlier], pixels[later])
         zones[first] != zones[second]
           or if zones[first] is :sealed {
-            areas.may_precede(first, second, arrivals)
+            survey.may_precede(first, second)
           } else {
-            arrivals[first] <= arrivals[second]
+            survey.turns[first] <= survey.turns[second]
           }
       }
     }
@@ -62,19 +57,13 @@ pub spec fn is_in_arrival_order(
 
 // Whether a sealed pixel is only ever listed ahead of open ones that the front reached after its
 // entry.
-pub spec fn waits_for_entries(
-  pixels: [Pixel],
-  arrivals: [u32],
-  entries: [u32],
-  zones: [Zone],
-) -> Bool {
-  arrivals.size == zones.size
-    and entries.size == zones.size
+pub spec fn waits_for_entries(pixels: [Pixel], survey: Survey, zones: [Zone]) -> Bool {
+  survey.turns.size == zones.size
     and pixels.all(pixel => pixel < zones.size)
     and every later in 0..pixels.size {
       every earlier in 0..later {
         if zones[pixels[earlier]] is :sealed and zones[pixels[later]] is :open {
-          entries[pixels[earlier]] < arrivals[pixels[later]]
+          survey.entries[pixels[earlier]] < survey.turns[pixels[later]]
         }
       }
     }
@@ -86,30 +75,23 @@ pub data TooMuchSealed { pixels: Size }
 // area keeps that order too, but the areas go side by side, each at its own pace.
 //
 // The sealed pixels have to be among the first `deadline`. As far as that allows, each waits for
-// the open pixels that arrive by its entry, which is when the front ate into its barrier. The lists
-// have an item for each pixel.
-pub fn Ranking.new(
-  arrivals: [u32],
-  entries: [u32],
-  zones: [Zone],
-  areas: Areas,
-  deadline: Size,
-) -> Ranking {
-  require arrivals.size == zones.size, entries.size == zones.size, zones.size < 1 << 32
+// the open pixels that arrive by its entry, which is when the front ate into its barrier.
+pub fn Ranking.new(survey: Survey, zones: [Zone], deadline: Size) -> Ranking {
+  require survey.turns.size == zones.size, zones.size < 1 << 32
   claim fails == (zones.count(zone => zone is :sealed) > deadline)
   claim if succeeds {
     result.spares(zones) and result.unseals_within(zones, deadline)
   }
 
-  claim if succeeds { is_in_arrival_order(result.order, arrivals, zones, areas) }
+  claim if succeeds { is_in_arrival_order(result.order, survey, zones) }
   claim if succeeds {
-    waits_for_entries(result.order[..min(deadline, zones.size)], arrivals, entries, zones)
+    waits_for_entries(result.order[..min(deadline, zones.size)], survey, zones)
   }
 
   var groups = group(zones)
   if groups.sealed.size > deadline { fail TooMuchSealed { pixels: groups.sealed.size } }
-  groups.sort(arrivals, zones)
-  unprotected = merge(groups.open, groups.sealed, deadline, arrivals, entries, areas)
+  groups.sort(survey, zones)
+  unprotected = merge(groups.open, groups.sealed, deadline, survey)
   order = unprotected + groups.protected
   proof lists_each_pixel_once(order, zones.size)
   Ranking { order }
@@ -156,17 +138,17 @@ fn group(zones: [Zone]) -> Groups {
   groups
 }
 
-fn Groups.sort(edit self, arrivals: [u32], zones: [Zone]) {
-  proved require @follow(zones), arrivals.size == zones.size
+fn Groups.sort(edit self, survey: Survey, zones: [Zone]) {
+  proved require @follow(zones), survey.turns.size == zones.size
   claim is_permutation(@all(), (old self).all()) and @follow(zones)
   claim @sealed.size == old @sealed.size
   claim @protected.sorted((a, b) => must_precede(zones[a], zones[b]))
-  claim pacing.is_by_arrival(@open, arrivals) and pacing.is_by_arrival(@sealed, arrivals)
-  claim @protected.sorted((a, b) => zones[a] == zones[b] and arrivals[a] < arrivals[b])
+  claim pacing.is_by_arrival(@open, survey) and pacing.is_by_arrival(@sealed, survey)
+  claim @protected.sorted((a, b) => zones[a] == zones[b] and survey.turns[a] < survey.turns[b])
 
-  @open.sort_by_int(pixel => Int(arrivals[pixel]))
-  @sealed.sort_by_int(pixel => Int(arrivals[pixel]))
-  @protected.sort_by_int(pixel => Int(arrivals[pixel]))
+  @open.sort_by_int(pixel => Int(survey.turns[pixel]))
+  @sealed.sort_by_int(pixel => Int(survey.turns[pixel]))
+  @protected.sort_by_int(pixel => Int(survey.turns[pixel]))
   @protected.sort_by_int(pixel => shape_number(zones[pixel]))  // The sort is stable.
 }
 
@@ -178,24 +160,17 @@ fn shape_number(zone: Zone) -> Int {
 // The sealed pixels go after the open ones, or as late as the deadline lets them. Some open pixels
 // go beside them. But a sealed pixel only goes ahead of an open one that arrives by its entry if
 // the deadline leaves no room for both.
-fn merge(
-  open: [Pixel],
-  sealed: [Pixel],
-  deadline: Size,
-  arrivals: [u32],
-  entries: [u32],
-  areas: Areas,
-) -> List<Pixel> {
+fn merge(open: [Pixel], sealed: [Pixel], deadline: Size, survey: Survey) -> List<Pixel> {
   require sealed.size <= deadline
-  proved require pacing.is_by_arrival(open, arrivals), pacing.is_by_arrival(sealed, arrivals)
+  proved require pacing.is_by_arrival(open, survey), pacing.is_by_arrival(sealed, survey)
   claim is_permutation(result, open + sealed)
   claim every rank, pixel in result { rank < deadline or open.has(pixel) }
-  claim pacing.keeps_order(result, open, sealed, arrivals, areas)
-  claim pacing.waits(result[..min(deadline, result.size)], open, sealed, arrivals, entries)
+  claim pacing.keeps_order(result, open, sealed, survey)
+  claim pacing.waits(result[..min(deadline, result.size)], open, sealed, survey)
 
   early = min(deadline - sealed.size, open.size)
   alone = early - overlap(early, sealed.size, is_rushed: early < open.size)
-  mixed = pacing.interleave(open[alone..early], sealed, arrivals, entries, areas)
+  mixed = pacing.interleave(open[alone..early], sealed, survey)
   open[..alone] + mixed + open[early..]
 }
 

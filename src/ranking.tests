@@ -1,23 +1,30 @@
-fn one_area(pixels: Size) -> Areas {
-  Areas { numbers: List.filled(pixels, u32(0)), behind: [none] }
+import ./areas { Areas }
+
+// Any sealed pixels are in one area.
+fn survey_of(turns: [u32], entries: [u32]) -> Survey {
+  Survey {
+    turns,
+    entries,
+    areas: Areas { numbers: List.filled(turns.size, u32(0)), behind: [none] },
+  }
 }
 
 test "pixels go in order of arrival" {
-  expect Ranking([2, 0, 1], [2, 0, 1], [:open, :open, :open], one_area(3), 0).order == [1, 2, 0]
+  expect Ranking(survey_of([2, 0, 1], [2, 0, 1]), [:open, :open, :open], 0).order == [1, 2, 0]
 }
 
 test "protected shapes go last and in order, however early the front reached them" {
   zones: List<Zone> = [:protected(1), :protected(0), :protected(0), :open, :open]
-  expect Ranking([0, 2, 1, 4, 3], [0, 2, 1, 4, 3], zones, one_area(5), 0).order == [4, 3, 2, 1, 0]
+  expect Ranking(survey_of([0, 2, 1, 4, 3], [0, 2, 1, 4, 3]), zones, 0).order == [4, 3, 2, 1, 0]
 }
 
 // The front reached the pixels from left to right, and the sealed ones are on the right. It got
 // in to them by the pixel at `entry`.
 fn ranked(open: Size, sealed: Size, deadline: Size, entry: u32 = 0) -> List<Pixel> {
   zones = List.filled(open, Zone.open) + List.filled(sealed, Zone.sealed)
-  arrivals = List.filled_by(zones.size, pixel => u32(pixel))
-  entries = arrivals[..open] + List.filled(sealed, entry)
-  Ranking(arrivals, entries, zones, one_area(zones.size), deadline).order
+  turns = List.filled_by(zones.size, pixel => u32(pixel))
+  entries = turns[..open] + List.filled(sealed, entry)
+  Ranking(survey_of(turns, entries), zones, deadline).order
 }
 
 test "a large sealed area waits for the open one if there's time" {

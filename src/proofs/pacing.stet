@@ -1,45 +1,31 @@
 // Terms for the claims about the order in which `interleave` takes the pixels.
 part of pacing
 
-pub spec fn is_by_arrival(pixels: [Pixel], arrivals: [u32]) -> Bool {
-  pixels.all(pixel => pixel < arrivals.size) and every later in 0..pixels.size {
-    every earlier in 0..later { arrivals[pixels[earlier]] <= arrivals[pixels[later]] }
+pub spec fn is_by_arrival(pixels: [Pixel], survey: Survey) -> Bool {
+  pixels.all(pixel => pixel < survey.turns.size) and every later in 0..pixels.size {
+    every earlier in 0..later { survey.turns[pixels[earlier]] <= survey.turns[pixels[later]] }
   }
 }
 
 // Whether any two pixels of `mixed` come one from each list, or are in the order of their own kind.
-pub spec fn keeps_order(
-  mixed: [Pixel],
-  open: [Pixel],
-  sealed: [Pixel],
-  arrivals: [u32],
-  areas: Areas,
-) -> Bool {
-  mixed.all(pixel => pixel < arrivals.size) and every later in 0..mixed.size {
+pub spec fn keeps_order(mixed: [Pixel], open: [Pixel], sealed: [Pixel], survey: Survey) -> Bool {
+  mixed.all(pixel => pixel < survey.turns.size) and every later in 0..mixed.size {
     every earlier in 0..later {
       (first, second) = (mixed[earlier], mixed[later])
       (open.has(first) and sealed.has(second))
         or (sealed.has(first) and open.has(second))
-        or (open.has(first) and open.has(second) and arrivals[first] <= arrivals[second])
-        or (sealed.has(first) and sealed.has(second) and areas.may_precede(first, second, arrivals))
+        or (open.has(first) and open.has(second) and survey.turns[first] <= survey.turns[second])
+        or (sealed.has(first) and sealed.has(second) and survey.may_precede(first, second))
     }
   }
 }
 
 // Whether a sealed pixel only comes before open ones that arrive after its entry.
-pub spec fn waits(
-  mixed: [Pixel],
-  open: [Pixel],
-  sealed: [Pixel],
-  arrivals: [u32],
-  entries: [u32],
-) -> Bool {
-  mixed.all(pixel => pixel < arrivals.size) and every later in 0..mixed.size {
+pub spec fn waits(mixed: [Pixel], open: [Pixel], sealed: [Pixel], survey: Survey) -> Bool {
+  mixed.all(pixel => pixel < survey.turns.size) and every later in 0..mixed.size {
     every earlier in 0..later {
       (first, second) = (mixed[earlier], mixed[later])
-      open.has(first)
-        or sealed.has(second)
-        or (first < entries.size and entries[first] < arrivals[second])
+      open.has(first) or sealed.has(second) or survey.entries[first] < survey.turns[second]
     }
   }
 }
@@ -63,19 +49,19 @@ spec fn Queues.fit(self, areas: Areas) -> Bool {
   }
 }
 
-spec fn Queues.are_by_arrival(self, arrivals: [u32]) -> Bool {
+spec fn Queues.are_by_arrival(self, survey: Survey) -> Bool {
   every queue in @all {
-    queue.left.all(pixel => pixel < arrivals.size) and every sooner in 0..queue.left.size {
-      every later in 0..sooner { arrivals[queue.left[sooner]] <= arrivals[queue.left[later]] }
+    queue.left.all(pixel => pixel < survey.turns.size) and every sooner in 0..queue.left.size {
+      every later in 0..sooner {
+        survey.turns[queue.left[sooner]] <= survey.turns[queue.left[later]]
+      }
     }
   }
 }
 
 // Whether all the pixels that are left may go after this one.
-spec fn Queues.may_follow(self, pixel: Pixel, areas: Areas, arrivals: [u32]) -> Bool {
-  every queue in @all {
-    queue.left.all(other => areas.may_precede(pixel, other, arrivals))
-  }
+spec fn Queues.may_follow(self, pixel: Pixel, survey: Survey) -> Bool {
+  every queue in @all { queue.left.all(other => survey.may_precede(pixel, other)) }
 }
 
 // Whether nothing is left in front of any area that's booked or held.
@@ -84,7 +70,7 @@ spec fn Agenda.has_only_unblocked(self, queues: Queues) -> Bool {
     and @held.items().all(wait => queues.in_front.get(wait.area) == 0)
 }
 
-proof fn next_may_go(queues: Queues, area: Int, areas: Areas, arrivals: [u32]) {
-  require queues.fit(areas), queues.are_by_arrival(arrivals), queues.in_front.get(area) == 0
-  claim if queues.all[area].left.last() is some(pixel) { queues.may_follow(pixel, areas, arrivals) }
+proof fn next_may_go(queues: Queues, area: Int, survey: Survey) {
+  require queues.fit(survey.areas), queues.are_by_arrival(survey), queues.in_front.get(area) == 0
+  claim if queues.all[area].left.last() is some(pixel) { queues.may_follow(pixel, survey) }
 }

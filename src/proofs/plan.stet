@@ -113,11 +113,11 @@ proof fn ranks_by_steps(
   ranked: Ranking,
   zones: [Zone],
   arrivals: Arrivals,
-  sealed_areas: Areas,
+  survey: Survey,
   scene: Scene,
 ) {
   require follows_barriers(arrivals, scene), ranked.order.size == zones.size
-  require ranking.is_in_arrival_order(ranked.order, arrivals.turns, zones, sealed_areas)
+  require survey.turns == arrivals.turns, ranking.is_in_arrival_order(ranked.order, survey, zones)
   require every pixel, zone in zones {
     zone is :protected(_) or (zone is :sealed) == arrivals.is_sealed(pixel)
   }
@@ -129,20 +129,14 @@ proof fn ranks_after_entries(
   ranked: Ranking,
   zones: [Zone],
   arrivals: Arrivals,
-  sealed_areas: Areas,
-  entries: [u32],
+  survey: Survey,
   scene: Scene,
   deadline: Size,
 ) {
-  require sealed_areas.are_entered_by(entries, arrivals, scene.canvas)
+  require survey.areas.are_entered_by(survey.entries, arrivals, scene.canvas)
   require ranked.order.size == zones.size
-  require ranking.is_in_arrival_order(ranked.order, arrivals.turns, zones, sealed_areas)
-  require ranking.waits_for_entries(
-    ranked.order[..min(deadline, zones.size)],
-    arrivals.turns,
-    entries,
-    zones,
-  )
+  require survey.turns == arrivals.turns, ranking.is_in_arrival_order(ranked.order, survey, zones)
+  require ranking.waits_for_entries(ranked.order[..min(deadline, zones.size)], survey, zones)
   require every pixel, zone in zones {
     zone is :protected(_) or (zone is :sealed) == arrivals.is_sealed(pixel)
   }
