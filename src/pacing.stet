@@ -19,17 +19,17 @@ pub fn interleave(open: [Pixel], sealed: [Pixel], survey: Survey) -> List<Pixel>
   areas = survey.areas
   var queues = Queues(sealed, survey)
   var agenda = Agenda(paces_for(queues, areas, slots))
-  for area, queue in queues.all {
+  for area, queue in queues.left {
     invariant agenda.has_only_unblocked(queues)
 
-    if queues.can_go(area) { agenda.book(area, queue.left.size, 0) }
+    if queues.can_go(area) { agenda.book(area, queue.size, 0) }
   }
 
   var mixed = List<Pixel>(), done = 0
   while mixed.size < slots {
     invariant 0 <= done <= open.size and mixed.size + queues.total() == done + sealed.size
     invariant queues.fit(areas) and queues.are_by_arrival(survey)
-    invariant agenda.has_only_unblocked(queues)
+    invariant queues.count_what_is_in_front(areas) and agenda.has_only_unblocked(queues)
 
     // No pixel is lost or taken twice.
     invariant every pixel: Pixel {
@@ -37,7 +37,7 @@ pub fn interleave(open: [Pixel], sealed: [Pixel], survey: Survey) -> List<Pixel>
         == open[..done].count_of(pixel) + sealed.count_of(pixel)
     }
 
-    invariant every queue in queues.all { queue.left.all(pixel => sealed.has(pixel)) }
+    invariant every queue in queues.left { queue.all(pixel => sealed.has(pixel)) }
 
     // Whatever has been taken may go before all that's left, so the order holds so far.
     invariant every pixel in mixed {
@@ -60,7 +60,7 @@ pub fn interleave(open: [Pixel], sealed: [Pixel], survey: Survey) -> List<Pixel>
     }
 
     area = agenda.next()
-    pixel = queues.all[area].left.last() else panic("only an area with pixels is booked")
+    pixel = queues.left[area].last() else panic("only an area with pixels is booked")
     if survey.entries[pixel] >= front {
       agenda.hold(area, survey.entries[pixel])
       continue
@@ -68,24 +68,21 @@ pub fn interleave(open: [Pixel], sealed: [Pixel], survey: Survey) -> List<Pixel>
 
     proof next_may_go(queues, area, survey)
     mixed.push(pixel)
-    queues.advance(area)
+    queues.advance(area, areas)
     if queues.can_go(area) {
-      agenda.book(area, queues.all[area].left.size, mixed.size)
+      agenda.book(area, queues.left[area].size, mixed.size)
     } else if areas.behind[area] is some(inner) and queues.can_go(inner) {
-      agenda.book(inner, queues.all[inner].left.size, mixed.size)
+      agenda.book(inner, queues.left[inner].size, mixed.size)
     }
   }
 
   mixed
 }
 
-// An area's pixels that are left, with the next one last, and any area that lies behind it.
-data Queue { left: List<Pixel>, behind: u32? }
-
-// The lists have an item for each area. `in_front` counts the pixels that it's waiting for.
-type Queues { all: List<Queue>, in_front: List<Size> }
-  claim @in_front.size == @all.size
-  claim every area, count in @in_front { count == @all.sum(queue => queue.blocking(area)) }
+// The lists have an item for each area: its pixels that are `left`, with the next one last, and how
+// many are left `in_front` of it, which it has to wait for.
+type Queues { left: List<List<Pixel>>, in_front: List<Size> }
+  claim @in_front.size == @left.size
 
 fn Queues.new(sealed: [Pixel], survey: Survey) -> Queues {
   proved require is_by_arrival(sealed, survey)
@@ -94,12 +91,12 @@ fn Queues.new(sealed: [Pixel], survey: Survey) -> Queues {
     result.count_of(pixel, survey.areas) == sealed.count_of(pixel)
   }
 
-  claim every queue in result.all { queue.left.all(pixel => sealed.has(pixel)) }
-  claim result.are_by_arrival(survey)
+  claim every queue in result.left { queue.all(pixel => sealed.has(pixel)) }
+  claim result.are_by_arrival(survey) and result.count_what_is_in_front(survey.areas)
 
   areas = survey.areas
   var queues = Queues {
-    all: areas.behind.map(behind => Queue { left: [], behind }),
+    left: List.filled(areas.behind.size, List<Pixel>()),
     in_front: List.filled(areas.behind.size, Size(0)),
   }
 
@@ -110,30 +107,34 @@ fn Queues.new(sealed: [Pixel], survey: Survey) -> Queues {
       queues.count_of(other, areas) == sealed[at..].count_of(other)
     }
 
-    invariant every queue in queues.all { queue.left.all(other => sealed[at..].has(other)) }
-    invariant queues.are_by_arrival(survey)
+    invariant every queue in queues.left { queue.all(other => sealed[at..].has(other)) }
+    invariant queues.are_by_arrival(survey) and queues.count_what_is_in_front(areas)
 
-    queues.add(areas.numbers[pixel], pixel)
+    queues.add(pixel, areas)
   }
 
   queues
 }
 
-fn Queues.add(edit self, area: Int, pixel: Pixel) {
-  @all[area].left.push(pixel)
-  if @all[area].behind is some(inner) { @in_front[inner] += 1 }
+fn Queues.add(edit self, pixel: Pixel, areas: Areas) {
+  proved require @count_what_is_in_front(areas)
+  claim @count_what_is_in_front(areas)
+
+  area = areas.numbers[pixel]
+  @left[area].push(pixel)
+  if areas.behind[area] is some(inner) { @in_front[inner] += 1 }
 }
 
-fn Queues.advance(edit self, area: Int) {
-  require not @all[area].left.is_empty()
+fn Queues.advance(edit self, area: Int, areas: Areas) {
+  require not @left[area].is_empty()
+  proved require @count_what_is_in_front(areas)
+  claim @count_what_is_in_front(areas)
 
-  _ = @all[area].left.pop()
-  if @all[area].behind is some(inner) { @in_front[inner] -= 1 }
+  _ = @left[area].pop()
+  if areas.behind[area] is some(inner) { @in_front[inner] -= 1 }
 }
 
-fn Queues.can_go(self, area: Int) -> Bool {
-  @in_front[area] == 0 and not @all[area].left.is_empty()
-}
+fn Queues.can_go(self, area: Int) -> Bool { @in_front[area] == 0 and not @left[area].is_empty() }
 
 // An area's pixels are due at even steps, over `span` slots from `first`.
 data Pace { pixels: Size, first: Size, span: Size }
@@ -145,7 +146,7 @@ fn Pace.slot(self, left: Size) -> Int {
 
 // Each area is spread over all the slots, except that one in front of another has to make way.
 fn paces_for(queues: Queues, areas: Areas, slots: Size) -> List<Pace> {
-  var paces = queues.all.map(queue => Pace { pixels: queue.left.size, first: 0, span: slots })
+  var paces = queues.left.map(queue => Pace { pixels: queue.size, first: 0, span: slots })
   put_inner_areas_last(edit paces, queues.in_front, slots)
   make_way(edit paces, areas)
   stagger(edit paces)

@@ -30,38 +30,44 @@ pub spec fn waits(mixed: [Pixel], open: [Pixel], sealed: [Pixel], survey: Survey
   }
 }
 
-spec fn Queue.blocking(self, area: Int) -> Int {
-  if @behind is some(inner) and inner == area { @left.size } else { 0 }
+// Whether each count is of the pixels that are left in the areas that its own lies behind.
+spec fn Queues.count_what_is_in_front(self, areas: Areas) -> Bool {
+  opaque
+  @left.size == areas.behind.size and every area, count in @in_front {
+    count == range_list(0, @left.size).sum(other => @blocking(other, area, areas))
+  }
 }
 
-spec fn Queues.total(self) -> Int { @all.sum(queue => queue.left.size) }
+spec fn Queues.blocking(self, other: Int, area: Int, areas: Areas) -> Int {
+  is_in_front = areas.behind.get(other) is some(some(inner)) and inner == area
+  if is_in_front and other < @left.size { @left[other].size } else { 0 }
+}
+
+spec fn Queues.total(self) -> Int { @left.sum(queue => queue.size) }
 
 spec fn Queues.count_of(self, pixel: Pixel, areas: Areas) -> Int {
-  is_numbered = pixel < areas.numbers.size and areas.numbers[pixel] < @all.size
-  if is_numbered { @all[areas.numbers[pixel]].left.count_of(pixel) } else { 0 }
+  is_numbered = pixel < areas.numbers.size and areas.numbers[pixel] < @left.size
+  if is_numbered { @left[areas.numbers[pixel]].count_of(pixel) } else { 0 }
 }
 
 // Whether each area has a queue, with only its own pixels.
 spec fn Queues.fit(self, areas: Areas) -> Bool {
-  @all.size == areas.behind.size and every area, queue in @all {
-    queue.behind == areas.behind[area]
-      and queue.left.all(pixel => pixel < areas.numbers.size and areas.numbers[pixel] == area)
+  @left.size == areas.behind.size and every area, queue in @left {
+    queue.all(pixel => pixel < areas.numbers.size and areas.numbers[pixel] == area)
   }
 }
 
 spec fn Queues.are_by_arrival(self, survey: Survey) -> Bool {
-  every queue in @all {
-    queue.left.all(pixel => pixel < survey.turns.size) and every sooner in 0..queue.left.size {
-      every later in 0..sooner {
-        survey.turns[queue.left[sooner]] <= survey.turns[queue.left[later]]
-      }
+  every queue in @left {
+    queue.all(pixel => pixel < survey.turns.size) and every sooner in 0..queue.size {
+      every later in 0..sooner { survey.turns[queue[sooner]] <= survey.turns[queue[later]] }
     }
   }
 }
 
 // Whether all the pixels that are left may go after this one.
 spec fn Queues.may_follow(self, pixel: Pixel, survey: Survey) -> Bool {
-  every queue in @all { queue.left.all(other => survey.may_precede(pixel, other)) }
+  every queue in @left { queue.all(other => survey.may_precede(pixel, other)) }
 }
 
 // Whether nothing is left in front of any area that's booked or held.
@@ -71,6 +77,7 @@ spec fn Agenda.has_only_unblocked(self, queues: Queues) -> Bool {
 }
 
 proof fn next_may_go(queues: Queues, area: Int, survey: Survey) {
-  require queues.fit(survey.areas), queues.are_by_arrival(survey), queues.in_front.get(area) == 0
-  claim if queues.all[area].left.last() is some(pixel) { queues.may_follow(pixel, survey) }
+  require queues.fit(survey.areas), queues.are_by_arrival(survey)
+  require queues.count_what_is_in_front(survey.areas), queues.in_front.get(area) == 0
+  claim if queues.left[area].last() is some(pixel) { queues.may_follow(pixel, survey) }
 }
