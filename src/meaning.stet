@@ -1,5 +1,6 @@
-// What a scene asks of each pixel, in terms that only claims use. Keep it apart from the code
-// in plan.stet that it judges, so that one slip can't change both.
+// What a scene asks of each pixel and of a plan, in terms that only claims use. Keep it apart from
+// the code that it judges, so that one slip can't change both.
+import ./ranking { Pixel, Zone }
 import ./scene { Amount, Mark, Percent, ProtectedShape, Scene }
 
 pub spec fn covers(scene: Scene, mark: Mark, pixel: Int) -> Bool {
@@ -138,6 +139,51 @@ pub spec fn has_usable_amounts(scene: Scene) -> Bool {
       and (goal.frame < scene.frames or gone == scene.canvas.area())
       and every later in scene.goals {
         later.frame <= goal.frame or gone <= pixels_in(scene, later.amount)
+      }
+  }
+}
+
+// Whether the zones protect just what the scene does, each pixel with the last shape that covers
+// it.
+pub spec fn protects_as_told(zones: [Zone], scene: Scene) -> Bool {
+  zones.size == scene.canvas.area() and every pixel, zone in zones {
+    match zone {
+      :protected(number) => is_protected_by(scene, pixel, number)
+      :open | :sealed => not is_protected(scene, pixel)
+    }
+  }
+}
+
+// Whether the zones seal just the unprotected pixels that no way leads to.
+pub spec fn seals_as_told(zones: [Zone], scene: Scene) -> Bool {
+  every pixel, zone in zones {
+    zone is :protected(_) or (zone is :sealed) == is_sealed_off(scene, pixel)
+  }
+}
+
+// Whether each open pixel is a start, or is a step from one that goes sooner or is protected.
+pub spec fn goes_by_steps(order: [Pixel], zones: [Zone], scene: Scene) -> Bool {
+  order.size == zones.size and every rank, pixel in order {
+    zones.get(pixel) != :open or is_start(scene, pixel) or any from, zone in zones {
+      is_step(scene, from, pixel) and (zone is :protected(_) or order[..rank].has(Pixel.wrap(from)))
+    }
+  }
+}
+
+// Whether each sealed pixel is next to one that goes sooner or is protected, unless no open pixel
+// goes between it and the deadline, so that it can't wait any longer.
+pub spec fn waits_for_the_front(
+  order: [Pixel],
+  zones: [Zone],
+  scene: Scene,
+  deadline: Int,
+) -> Bool {
+  order.size == zones.size and every rank, pixel in order {
+    zones.get(pixel) != :sealed
+      or every later in rank..min(deadline, order.size) { zones.get(order[later]) != :open }
+      or any from, zone in zones {
+        scene.canvas.are_neighbors(from, pixel)
+          and (zone is :protected(_) or order[..rank].has(Pixel.wrap(from)))
       }
   }
 }

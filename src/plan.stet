@@ -20,64 +20,18 @@ const protected_drag = F32(12)
 // `zones` has an item for each pixel.
 pub data Plan { dissolve: Dissolve, zones: List<Zone> }
 
-// Whether the zones protect just what the scene does, each pixel with the last shape that covers
-// it.
-pub spec fn protects_as_told(zones: [Zone], scene: Scene) -> Bool {
-  zones.size == scene.canvas.area() and every pixel, zone in zones {
-    match zone {
-      :protected(number) => meaning.is_protected_by(scene, pixel, number)
-      :open | :sealed => not meaning.is_protected(scene, pixel)
-    }
-  }
-}
-
-// Whether the zones seal just the unprotected pixels that no way leads to.
-pub spec fn seals_as_told(zones: [Zone], scene: Scene) -> Bool {
-  every pixel, zone in zones {
-    zone is :protected(_) or (zone is :sealed) == meaning.is_sealed_off(scene, pixel)
-  }
-}
-
-// Whether each open pixel is a start, or is a step from one that goes sooner or is protected.
-pub spec fn goes_by_steps(order: [Pixel], zones: [Zone], scene: Scene) -> Bool {
-  order.size == zones.size and every rank, pixel in order {
-    zones.get(pixel) != :open or meaning.is_start(scene, pixel) or any from, zone in zones {
-      meaning.is_step(scene, from, pixel)
-        and (zone is :protected(_) or order[..rank].has(Pixel.wrap(from)))
-    }
-  }
-}
-
-// Whether each sealed pixel is next to one that goes sooner or is protected, unless no open pixel
-// goes between it and the deadline, so that it can't wait any longer.
-pub spec fn waits_for_the_front(
-  order: [Pixel],
-  zones: [Zone],
-  scene: Scene,
-  deadline: Int,
-) -> Bool {
-  order.size == zones.size and every rank, pixel in order {
-    zones.get(pixel) != :sealed
-      or every later in rank..min(deadline, order.size) { zones.get(order[later]) != :open }
-      or any from, zone in zones {
-        scene.canvas.are_neighbors(from, pixel)
-          and (zone is :protected(_) or order[..rank].has(Pixel.wrap(from)))
-      }
-  }
-}
-
 // It can't use the clock or the system's random numbers, so the scene alone decides the plan.
 pub fn Plan.new(scene: Scene) -> Plan uses nothing {
   claim if succeeds {
-    protects_as_told(result.zones, scene) and seals_as_told(result.zones, scene)
+    meaning.protects_as_told(result.zones, scene) and meaning.seals_as_told(result.zones, scene)
   }
 
   claim if succeeds {
-    goes_by_steps(result.dissolve.ranking.order, result.zones, scene)
+    meaning.goes_by_steps(result.dissolve.ranking.order, result.zones, scene)
   }
 
   claim if succeeds {
-    waits_for_the_front(
+    meaning.waits_for_the_front(
       result.dissolve.ranking.order,
       result.zones,
       scene,
@@ -198,7 +152,10 @@ fn pixels_of(mark: Mark, scene: Scene) -> List<Pixel> {
 
 // Where shapes overlap, the later one has the pixel.
 fn protected_zones(scene: Scene) -> List<Zone> {
-  claim if succeeds { protects_as_told(result, scene) and not result.has(:sealed) }
+  claim if succeeds {
+    meaning.protects_as_told(result, scene) and not result.has(:sealed)
+  }
+
   claim succeeds or not meaning.has_usable_marks(scene)
 
   var zones = List.filled(scene.canvas.area(), Zone.open)

@@ -26,7 +26,7 @@ proof fn tiers_add_up(zones: [Zone], tier: Int) {
 }
 
 proof fn tallies_the_scene(tally: Tally, zones: [Zone], scene: Scene) {
-  require protects_as_told(zones, scene), tally.before.size == scene.protected.size + 1
+  require meaning.protects_as_told(zones, scene), tally.before.size == scene.protected.size + 1
   require every number, count in tally.before {
     count == zones.count(zone => tier_of(zone) <= number)
   }
@@ -44,7 +44,7 @@ proof fn tallies_the_scene(tally: Tally, zones: [Zone], scene: Scene) {
 }
 
 proof fn counts_one_shape(zones: [Zone], scene: Scene, number: Size) {
-  require protects_as_told(zones, scene)
+  require meaning.protects_as_told(zones, scene)
   claim zones.count(zone => tier_of(zone) <= number) == meaning.count_before(scene, number)
   claim zones.count(zone => tier_of(zone) == number + 1) == meaning.own_count(scene, number)
 
@@ -122,7 +122,7 @@ proof fn ranks_by_steps(
     zone is :protected(_) or (zone is :sealed) == arrivals.is_sealed(pixel)
   }
 
-  claim goes_by_steps(ranked.order, zones, scene)
+  claim meaning.goes_by_steps(ranked.order, zones, scene)
 }
 
 proof fn ranks_after_entries(
@@ -141,5 +141,5 @@ proof fn ranks_after_entries(
     zone is :protected(_) or (zone is :sealed) == arrivals.is_sealed(pixel)
   }
 
-  claim waits_for_the_front(ranked.order, zones, scene, deadline)
+  claim meaning.waits_for_the_front(ranked.order, zones, scene, deadline)
 }

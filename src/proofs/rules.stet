@@ -9,7 +9,7 @@ proof fn stops_within_shape(
   percent: Percent,
   number: Size,
 ) {
-  require plan.protects_as_told(zones, scene), mask.size == zones.size
+  require meaning.protects_as_told(zones, scene), mask.size == zones.size
   require mask.count(is_gone => is_gone)
     == meaning.count_before(scene, number)
       + meaning.percent_of(meaning.own_count(scene, number), percent)
