@@ -187,3 +187,8 @@ pub spec fn waits_for_the_front(
       }
   }
 }
+
+pub spec fn maps_barriers(map: [Bool], scene: Scene) -> Bool {
+  map.size == scene.canvas.area()
+    and every pixel, is_marked in map { is_marked == is_barrier(scene, pixel) }
+}

@@ -2,20 +2,15 @@
 part proofs/plan
 
 import ./areas { Areas }
-import ./front { Arrivals, Terrain }
-import ./kindling
+import ./front { Arrivals }
+import ./maps
 import ./masks { Dissolve }
 import ./meaning
 import ./ranking { Pixel, Ranking, Zone }
-import ./region { Region }
 import ./scene { Amount, Goal, Mark, Mistake, Percent, Scene }
 import ./schedule { Frame, Keyframe, PixelCount, Schedule }
 import ./survey { Survey }
-
-// A barrier's own pixels crumble after the front has come up against it. A protected shape is slow
-// enough that the front surrounds it first, so that it goes from its rim inward.
-const barrier_drag = F32(4)
-const protected_drag = F32(12)
+import ./terrain
 
 // `zones` has an item for each pixel.
 pub data Plan { dissolve: Dissolve, zones: List<Zone> }
@@ -71,11 +66,11 @@ pub fn Plan.new(scene: Scene) -> Plan uses nothing {
   }
 
   // Most of a scene's mistakes are found before the slow work starts.
-  var zones = protected_zones(scene)
+  var zones = maps.protected_zones(scene)
   tally = Tally(zones, scene.protected.size)
   proof tallies_the_scene(tally, zones, scene)
   timing = schedule_for(scene, tally)
-  is_barrier = barrier_map(scene)
+  is_barrier = maps.barrier_map(scene)
   arrivals = arrivals_for(scene, zones, is_barrier)
   mark_sealed(edit zones, arrivals)
   proof finds_what_is_sealed(arrivals, scene)
@@ -94,13 +89,13 @@ pub fn Plan.new(scene: Scene) -> Plan uses nothing {
 }
 
 fn arrivals_for(scene: Scene, zones: [Zone], is_barrier: [Bool]) -> Arrivals {
-  proved require maps_barriers(is_barrier, scene)
+  proved require meaning.maps_barriers(is_barrier, scene)
   claim if succeeds { follows_barriers(result, scene) }
   claim if succeeds { last front.spread returned spread and result == spread }
   claim succeeds or not meaning.has_usable_marks(scene)
 
-  starts = starts_of(scene, is_barrier)
-  front.spread(terrain_for(scene, starts, zones, is_barrier), starts.pixels)
+  starts = maps.starts_of(scene, is_barrier)
+  front.spread(terrain.terrain_for(scene, starts, zones, is_barrier), starts.pixels)
 }
 
 fn mark_sealed(edit zones: [Zone], arrivals: Arrivals) {
@@ -128,143 +123,6 @@ fn no_time_for(sealed: Int, deadline: Int, frames: Frame) -> Mistake {
     line: none,
     message: "{problem}: schedule more by then{advice}, or add a start behind them",
   }
-}
-
-fn pixels_of(mark: Mark, scene: Scene) -> List<Pixel> {
-  claim if succeeds {
-    every pixel: Pixel { result.has(pixel) == meaning.covers(scene, mark, pixel) }
-  }
-
-  claim succeeds == meaning.is_on_picture(scene, mark)
-
-  (pixels, if_empty) = match mark.figure {
-    :drawn(shape) => (shape.pixels(scene.canvas), "that shape is off the picture")
-    :matte(file) => {
-      matte = scene.mattes.get(file) else panic("a scene's mattes are read before it's planned")
-      (matte.pixels(scene.canvas), "that matte has nothing painted")
-    }
-  }
-
-  if pixels.is_empty() { fail Mistake { line: mark.line, message: if_empty } }
-
-  pixels
-}
-
-// Where shapes overlap, the later one has the pixel.
-fn protected_zones(scene: Scene) -> List<Zone> {
-  claim if succeeds {
-    meaning.protects_as_told(result, scene) and not result.has(:sealed)
-  }
-
-  claim succeeds or not meaning.has_usable_marks(scene)
-
-  var zones = List.filled(scene.canvas.area(), Zone.open)
-  for number, shape in scene.protected { protect(edit zones, shape.parts, u32(number), scene) }
-
-  zones
-}
-
-// Gives every pixel of these parts to the shape that has this number.
-fn protect(edit zones: [Zone], parts: [Mark], number: u32, scene: Scene) {
-  require zones.size == scene.canvas.area()
-  claim succeeds == parts.all(mark => meaning.is_on_picture(scene, mark))
-  claim if succeeds {
-    every pixel, zone in old zones {
-      is_covered = parts.any(mark => meaning.covers(scene, mark, pixel))
-      zones[pixel] == if is_covered { :protected(number) } else { zone }
-    }
-  }
-
-  for mark in parts {
-    pixels = pixels_of(mark, scene)
-    spec earlier = zones
-    for done, pixel in pixels {
-      invariant every other, zone in zones {
-        if pixels[..done].has(Pixel(other)) {
-          zone is :protected(n) and n == number
-        } else {
-          zone == earlier[other]
-        }
-      }
-
-      zones[pixel] = :protected(number)
-    }
-  }
-}
-
-fn barrier_map(scene: Scene) -> List<Bool> {
-  claim if succeeds { maps_barriers(result, scene) }
-  claim succeeds or not meaning.has_usable_marks(scene)
-
-  var is_barrier = List.filled(scene.canvas.area(), false)
-  for number, mark in scene.barriers {
-    invariant every pixel, is_marked in is_barrier {
-      is_marked == scene.barriers[..number].any(earlier => meaning.covers(scene, earlier, pixel))
-    }
-
-    pixels = pixels_of(mark, scene)
-    spec earlier = is_barrier
-    for done, pixel in pixels {
-      invariant every other, is_marked in is_barrier {
-        is_marked == (earlier[other] or pixels[..done].has(Pixel(other)))
-      }
-
-      is_barrier[pixel] = true
-    }
-  }
-
-  is_barrier
-}
-
-// `are_points` says whether each `start` line starts just one pixel.
-data Starts { pixels: List<Pixel>, are_points: Bool }
-
-fn starts_of(scene: Scene, is_barrier: [Bool]) -> Starts {
-  proved require maps_barriers(is_barrier, scene)
-  claim if succeeds { result.pixels.all_distinct(pixel => pixel) }
-  claim if succeeds {
-    every pixel: Pixel { result.pixels.has(pixel) == meaning.is_start(scene, pixel) }
-  }
-
-  claim succeeds or not meaning.has_usable_marks(scene)
-
-  var starts = Region(scene.canvas.area()), are_points = true
-  for number, mark in scene.starts {
-    invariant every pixel: Pixel {
-      starts.pixels.has(pixel)
-        == (not meaning.is_barrier(scene, pixel)
-          and scene.starts[..number].any(earlier => meaning.covers(scene, earlier, pixel)))
-    }
-
-    free = pixels_of(mark, scene).filter(pixel => not is_barrier[pixel])
-    if free.is_empty() {
-      fail Mistake { line: mark.line, message: "that start is under a barrier" }
-    }
-
-    starts.add(free)
-    if free.size > 1 { are_points = false }
-  }
-
-  Starts { pixels: starts.pixels, are_points }
-}
-
-fn terrain_for(
-  scene: Scene,
-  starts: Starts,
-  zones: [Zone],
-  take is_barrier: List<Bool>,
-) -> Terrain {
-  claim result.canvas == scene.canvas and result.is_barrier == is_barrier
-
-  large_starts: [Pixel] = if starts.are_points { [] } else { starts.pixels }
-  var resistance = scene.grain.resistance(scene.canvas, large_starts)
-  kindling.kindle(edit resistance, scene.canvas, starts.pixels, scene.grain.size)
-  for pixel, zone in zones {
-    if is_barrier[pixel] { resistance[pixel] *= barrier_drag }
-    if zone is :protected(_) { resistance[pixel] *= protected_drag }
-  }
-
-  Terrain { canvas: scene.canvas, resistance, is_barrier }
 }
 
 // `before` says how many pixels go before each protected shape, and ends with the whole picture.

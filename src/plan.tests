@@ -1,4 +1,5 @@
 import ./grain
+import ./maps
 import ./matte { Matte }
 import ./report
 
@@ -127,11 +128,6 @@ test "the part of a start that's under a barrier starts nothing" {
     == strip("barrier rectangle 5 0 4 1\nstart point 9 0").dissolve.master()
 }
 
-test "starts that overlap take no more room than the picture" {
-  described = scene.parse("size 10 1\nframes 1\n" + "start rectangle 0 0 10 1\n".repeat(50))
-  expect starts_of(described, barrier_map(described)).pixels.size == 10
-}
-
 test "a sealed area is eaten from its barrier inward" {
   plan = Plan(scene.parse("size 10 1\nframes 10\nstart point 9 0\nbarrier point 5 0\nat 9 100%"))
   expect plan.dissolve.ranking.order == [9, 8, 7, 6, 5, 4, 3, 2, 1, 0]
@@ -177,15 +173,6 @@ test "the grain, its size and the seed each shape the masks" {
     + grain.Material.all.filter(other => other != material).map(other => "{other.name} 8")
   orders = looks.map(look => order_in_square("start point 20 20\ngrain {look}"))
   expect Set.of(orders).size == looks.size
-}
-
-test "plain ground has the grain's resistance, except that it's quicker near a start" {
-  described = scene.parse("size 60 1\nframes 1\nstart point 0 0\ngrain smoke 20\nseed 3")
-  starts = Starts { pixels: [0], are_points: true }
-  terrain = terrain_for(described, starts, List.filled(60, Zone.open), List.filled(60, false))
-  plain = described.grain.resistance(described.canvas)
-  expect terrain.resistance[7..] == plain[7..]
-  expect terrain.resistance[0] < plain[0] / 100.0
 }
 
 // A grain that's far larger than the picture is the same on both sides of the start.
@@ -457,15 +444,6 @@ test "in any grain, a large start goes all over from the first, in strokes or pa
   }
 }
 
-test "points keep the grain's own resistance, however many there are" {
-  points = List.filled_by(64, pixel => "start point {pixel % 8} {pixel / 8}\n").join("")
-  described = scene.parse("size 8 8\nframes 1\ngrain frost 2\n{points}")
-  is_barrier = barrier_map(described)
-  starts = starts_of(described, is_barrier)
-  expect terrain_for(described, starts, protected_zones(described), is_barrier).resistance
-    == described.grain.resistance(described.canvas)
-}
-
 test "a ring's inside fades over all the sealed frames, beside a larger sealed area" {
   described = scene.parse("""
     size 320 180
@@ -519,9 +497,9 @@ fn joined_to(seeds: [Int], width: Int, is_barrier: [Bool]) -> (List<Int>, List<I
 
 // The sealed areas of a scene that starts from one point.
 fn rooms_of(described: Scene) -> List<Room> {
-  (width, is_barrier) = (described.canvas.width, barrier_map(described))
+  (width, is_barrier) = (described.canvas.width, maps.barrier_map(described))
   var rooms = List<Room>(), seen = Set<Int>(), depth = 0
-  var doors = starts_of(described, is_barrier).pixels.map(pixel => Int(pixel))
+  var doors = maps.starts_of(described, is_barrier).pixels.map(pixel => Int(pixel))
   while not doors.is_empty() {
     for door in replace(edit doors, []) {
       if seen.has(door) { continue }

@@ -1,6 +1,7 @@
 // The rules that the editor relies on, stated from her scene to the frames' masks.
 part proofs/rules
 
+import ./maps
 import ./masks
 import ./meaning
 import ./plan { Plan }
@@ -75,7 +76,7 @@ pub proof fn parts_make_the_same_masks(scene: Scene, other: Scene) {
     planned.dissolve == again.dissolve
   }
 
-  plan.zones_ignore_parts(scene, other)
+  maps.zones_ignore_parts(scene, other)
 }
 
 // A frame whose amount is `unprotected` shows the protected shapes whole, and nothing else.

@@ -1,13 +1,6 @@
 // Ties the lists that a plan is made from to the scene's own marks.
 part of plan
 
-pub proof fn zones_ignore_parts(scene: Scene, other: Scene) {
-  require meaning.protects_alike(scene, other)
-  claim if protected_zones(scene) returns zones and protected_zones(other) returns again {
-    zones == again
-  }
-}
-
 // Whether the tally has the counts that the scene's protected shapes call for.
 spec fn tallies(tally: Tally, scene: Scene) -> Bool {
   tally.before.size == scene.protected.size + 1
@@ -56,11 +49,6 @@ proof fn counts_one_shape(zones: [Zone], scene: Scene, number: Size) {
   prove every pixel, zone in zones {
     (tier_of(zone) == number + 1) == meaning.is_protected_by(scene, pixel, number)
   }
-}
-
-spec fn maps_barriers(is_barrier: [Bool], scene: Scene) -> Bool {
-  is_barrier.size == scene.canvas.area()
-    and every pixel, is_marked in is_barrier { is_marked == meaning.is_barrier(scene, pixel) }
 }
 
 // What `front.spread` claims, in the scene's terms.
