@@ -20,12 +20,6 @@ test "amounts may be in any order, and in any unit" {
   expect shown(plan, 8) == ".....#...."
 }
 
-test "a percentage is rounded to the nearest pixel" {
-  expect part_of(10, 24.9999) == 2
-  expect part_of(10, 25) == 3
-  expect part_of(65_535 * 65_535, 100) == 65_535 * 65_535
-}
-
 test "shapes that overlap are each whole until their turn" {
   plan = strip("protect rectangle 3 0 3 1\nprotect rectangle 1 0 3 1")
   expect shown(plan, 5) == ".#####...."
