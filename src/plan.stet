@@ -1,6 +1,7 @@
 // Turns a scene into a dissolve.
 part proofs/plan
 
+import ./advice
 import ./amounts { Tally }
 import ./areas { Areas }
 import ./front { Arrivals }
@@ -81,7 +82,7 @@ pub fn Plan.new(scene: Scene) -> Plan uses nothing {
   spec reached = arrivals
   survey = Survey(arrivals, scene.canvas, is_barrier)
   ranked = Ranking(survey, zones, deadline) catch sealed {
-    fail no_time_for(sealed.pixels, deadline, scene.frames)
+    fail advice.no_time_for(sealed.pixels, deadline, scene.frames)
   }
 
   proof ranks_by_steps(ranked, zones, reached, survey, scene)
@@ -107,21 +108,5 @@ fn mark_sealed(edit zones: [Zone], arrivals: Arrivals) {
 
   for pixel, edit zone in zones {
     if zone is :open and arrivals.is_sealed(pixel) { zone = :sealed }
-  }
-}
-
-// Suggests the amount that leaves the sealed areas time to go after the open picture.
-pub fn advice_for_sealed(frames: Frame) -> Text {
-  require frames > 1
-
-  "try 'at {frames - 1} unprotected'"
-}
-
-fn no_time_for(sealed: Int, deadline: Int, frames: Frame) -> Mistake {
-  problem = "barriers seal off {sealed}px, but only {deadline}px go before the final frame"
-  advice = if frames > 1 { " ({advice_for_sealed(frames)})" } else { "" }
-  Mistake {
-    line: none,
-    message: "{problem}: schedule more by then{advice}, or add a start behind them",
   }
 }

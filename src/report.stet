@@ -1,5 +1,6 @@
 // Tells the editor what her schedule came to, so that she can adjust it.
-import ./plan { Plan, advice_for_sealed }
+import ./advice
+import ./plan { Plan }
 import ./ranking { Zone }
 import ./scene { Mark, Scene }
 
@@ -17,10 +18,7 @@ pub fn describe(scene: Scene, plan: Plan) -> Text {
     text.add("sealed areas: {span.text()}\n")
     unprotected = plan.zones.count(zone => zone is not :protected(_))
     left = unprotected - gone[scene.frames - 1]
-    if left > 0 {
-      problem = "sealed areas are rushed, leaving {left}px of the open picture for the final frame"
-      text.add("{problem}: {advice_for_sealed(scene.frames)}\n")
-    }
+    if left > 0 { text.add("{advice.rushed(left, scene.frames)}\n") }
   }
 
   for number, shape in scene.protected {
