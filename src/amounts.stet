@@ -11,22 +11,20 @@ pub data Tally { before: List<PixelCount> } where before.size > 0
 
 pub fn Tally.new(zones: [Zone], shapes: Size) -> Tally {
   claim result.before.size == shapes + 1
-  claim every number, count in result.before {
-    count == zones.count(zone => tier_of(zone) <= number)
-  }
+  claim every number, count in result.before { count == zones.count(zone => zone.tier() <= number) }
 
   var counts = List.filled(shapes + 1, 0)
   for done, zone in zones {
     invariant every tier, count in counts {
-      count == zones[..done].count(other => tier_of(other) == tier)
+      count == zones[..done].count(other => other.tier() == tier)
     }
 
-    counts[tier_of(zone)] += 1
+    counts[zone.tier()] += 1
   }
 
   var before = List<PixelCount>(), total = 0
   for tier, count in counts {
-    invariant before.size == tier and total == zones.count(zone => tier_of(zone) <= tier - 1)
+    invariant before.size == tier and total == zones.count(zone => zone.tier() <= tier - 1)
 
     total += count
     before.push(total)
@@ -35,11 +33,7 @@ pub fn Tally.new(zones: [Zone], shapes: Size) -> Tally {
   Tally { before }
 }
 
-// The unprotected pixels go first, and then each protected shape's own.
-fn tier_of(zone: Zone) -> Size {
-  if zone is :protected(number) { Int(number) + 1 } else { 0 }
-}
-
+pub fn Tally.unprotected(self) -> PixelCount { @before[0] }
 fn Tally.own(self, number: Size) -> PixelCount { @before[number + 1] - @before[number] }
 
 // A percentage is rounded to the nearest pixel, and a half is rounded up.
@@ -57,7 +51,7 @@ fn pixel_count(amount: Amount, scene: Scene, tally: Tally) -> PixelCount {
   match amount {
     :percent(percent) => part_of(scene.canvas.area(), percent)
     :pixels(count) => count
-    :unprotected => tally.before[0]
+    :unprotected => tally.unprotected()
     :share(percent, number) => tally.before[number] + part_of(tally.own(number), percent)
   }
 }

@@ -8,14 +8,14 @@ import ./front { Arrivals }
 import ./maps
 import ./masks { Dissolve }
 import ./meaning
-import ./ranking { Pixel, Ranking, Zone }
-import ./scene { Amount, Goal, Mark, Mistake, Percent, Scene }
-import ./schedule { Frame, Keyframe, PixelCount, Schedule }
+import ./ranking { Ranking, Zone }
+import ./scene { Scene }
+import ./schedule { PixelCount }
 import ./survey { Survey }
-import ./terrain
+import ./terrain { terrain_for }
 
-// `zones` has an item for each pixel.
-pub data Plan { dissolve: Dissolve, zones: List<Zone> }
+// `zones` has an item for each pixel, and `unprotected` counts those that are open or sealed.
+pub data Plan { dissolve: Dissolve, zones: List<Zone>, unprotected: PixelCount }
 
 // It can't use the clock or the system's random numbers, so the scene alone decides the plan.
 pub fn Plan.new(scene: Scene) -> Plan uses nothing {
@@ -53,6 +53,7 @@ pub fn Plan.new(scene: Scene) -> Plan uses nothing {
     )
   }
 
+  claim if succeeds { result.unprotected == meaning.unprotected_count(scene) }
   claim if succeeds { result.dissolve.schedule.frames() == scene.frames }
   claim if succeeds {
     every goal in scene.goals {
@@ -87,7 +88,11 @@ pub fn Plan.new(scene: Scene) -> Plan uses nothing {
 
   proof ranks_by_steps(ranked, zones, reached, survey, scene)
   proof ranks_after_entries(ranked, zones, reached, survey, scene, deadline)
-  Plan { dissolve: Dissolve { ranking: ranked, schedule: timing }, zones }
+  Plan {
+    dissolve: Dissolve { ranking: ranked, schedule: timing },
+    zones,
+    unprotected: tally.unprotected(),
+  }
 }
 
 fn arrivals_for(scene: Scene, zones: [Zone], is_barrier: [Bool]) -> Arrivals {
@@ -97,7 +102,7 @@ fn arrivals_for(scene: Scene, zones: [Zone], is_barrier: [Bool]) -> Arrivals {
   claim succeeds or not meaning.has_usable_marks(scene)
 
   starts = maps.starts_of(scene, is_barrier)
-  front.spread(terrain.terrain_for(scene, starts, zones, is_barrier), starts.pixels)
+  front.spread(terrain_for(scene, starts, zones, is_barrier), starts.pixels)
 }
 
 fn mark_sealed(edit zones: [Zone], arrivals: Arrivals) {

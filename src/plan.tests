@@ -1,7 +1,9 @@
 import ./grain
 import ./maps
 import ./matte { Matte }
+import ./ranking { Pixel }
 import ./report
+import ./scene { Mistake }
 
 // Shows a frame of a scene that's one row high, with a dot for each pixel that's gone.
 fn shown(plan: Plan, frame: schedule.Frame) -> Text {

@@ -8,6 +8,11 @@ pub type Pixel = u32
 // Protected shapes are numbered from 0, in the order that they were given.
 pub type Zone = open | sealed | protected(u32)
 
+// A zone's place in the order. The unprotected pixels go first, and then each shape's own.
+pub fn Zone.tier(self) -> Size {
+  if self is :protected(number) { Int(number) + 1 } else { 0 }
+}
+
 // Every pixel of the picture once, from the first to go to the last.
 pub type Ranking { pub readonly order: List<Pixel> }
   claim @order.all_distinct(pixel => pixel)
@@ -149,12 +154,7 @@ fn Groups.sort(edit self, survey: Survey, zones: [Zone]) {
   @open.sort_by_int(pixel => Int(survey.turns[pixel]))
   @sealed.sort_by_int(pixel => Int(survey.turns[pixel]))
   @protected.sort_by_int(pixel => Int(survey.turns[pixel]))
-  @protected.sort_by_int(pixel => shape_number(zones[pixel]))  // The sort is stable.
-}
-
-fn shape_number(zone: Zone) -> Int {
-  :protected(number) = zone else panic("only protected pixels are sorted by shape")
-  Int(number)
+  @protected.sort_by_int(pixel => zones[pixel].tier())  // The sort is stable.
 }
 
 // The sealed pixels go after the open ones, or as late as the deadline lets them. Some open pixels

@@ -16,8 +16,7 @@ pub fn describe(scene: Scene, plan: Plan) -> Text {
   spans = spans_of_zones(plan)
   if spans.get(:sealed) is some(span) {
     text.add("sealed areas: {span.text()}\n")
-    unprotected = plan.zones.count(zone => zone is not :protected(_))
-    left = unprotected - gone[scene.frames - 1]
+    left = plan.unprotected - gone[scene.frames - 1]
     if left > 0 { text.add("{advice.rushed(left, scene.frames)}\n") }
   }
 
