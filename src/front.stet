@@ -11,6 +11,9 @@ import ./shapes { Canvas }
 pub data Terrain { canvas: Canvas, resistance: List<F32>, is_barrier: List<Bool> }
   where resistance.size == canvas.area(), is_barrier.size == canvas.area()
 
+// Where the front begins. `largest` is the most pixels that any one `start` line gives it.
+pub data Starts { pixels: List<Pixel>, largest: Size }
+
 // `turns` says for each pixel how many others the front reached before it. The first `unsealed`
 // were reached while every barrier still held, and the first `outer` by crossing one at most.
 pub data Arrivals { turns: List<u32>, unsealed: Size, outer: Size }

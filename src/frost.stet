@@ -2,7 +2,7 @@
 // fills the gaps between them, as frost does on a window.
 import math { tau }
 import random
-import ./ranking { Pixel }
+import ./front { Starts }
 import ./shapes { Canvas, Length }
 
 // Lengths are in grains. A branch's `offshoots` are as long as what's left of it, times `spread`.
@@ -16,13 +16,7 @@ const ferns_per_grain = 70
 const fork_angle = tau / 6.0  // Ice is hexagonal.
 
 // A fern stops where it meets an earlier one, so the first grow large and the rest fill the gaps.
-pub fn scratch(
-  edit resistance: [F32],
-  canvas: Canvas,
-  size: Length,
-  seed: u64,
-  large_starts: [Pixel],
-) {
+pub fn scratch(edit resistance: [F32], canvas: Canvas, size: Length, seed: u64, starts: Starts) {
   require resistance.size == canvas.area()
 
   var pane = Pane {
@@ -32,28 +26,44 @@ pub fn scratch(
     is_frozen: List.filled(canvas.area(), false),
   }
 
-  var is_in_start = List.filled(canvas.area(), false)
-  for pixel in large_starts { is_in_start[pixel] = true }
+  is_delayed = delayed_pixels(canvas, starts)
   for number in 0..ferns_per_grain * canvas.area() / (size * size) {
-    for (pixel, part, from_root) in pane.next_fern() {
-      delay = if is_in_start[pixel] { delay_in_start(number, from_root) } else { 0.0 }
-      resistance[pixel] = min(resistance[pixel], part.resistance + delay)
+    for crystal in pane.next_fern() {
+      pixel = crystal.pixel
+      delay = if is_delayed[pixel] { delay_in_start(number, crystal.from_root) } else { 0.0 }
+      resistance[pixel] = min(resistance[pixel], crystal.part.resistance + delay)
       pane.is_frozen[pixel] = true
     }
   }
 }
 
-// A start's pixels go in the order of their resistance, so all the stems in a large one would tie.
-// This has its ferns sprout one after another, and grow from their roots. A fern grows by a pixel
-// while five more sprout, which leaves enough strokes to be all over, and few as short as dots.
-// The delay levels off, so that even a late barb is ahead of most of the bare glass.
+// A start's pixels go in the order of their resistance. So all the stems in a large one would tie,
+// and go row by row, unless they were delayed. The delay is for all of a scene's starts or none.
+//
+// A scene of points alone is left out. A point has no room for a fern to grow in, so a delay would
+// only hold some points back, and change the masks of scenes that editors have already made.
+fn delayed_pixels(canvas: Canvas, starts: Starts) -> List<Bool> {
+  var is_delayed = List.filled(canvas.area(), false)
+  if starts.largest > 1 {
+    for pixel in starts.pixels { is_delayed[pixel] = true }
+  }
+
+  is_delayed
+}
+
+// This has a start's ferns sprout one after another, and grow from their roots. A fern grows by a
+// pixel while five more sprout, which leaves enough strokes to be all over, and few as short as
+// dots. The delay levels off, so that even a late barb is ahead of most of the bare glass.
 fn delay_in_start(fern: Int, from_root: F64) -> F32 {
   moment = F64(fern) + 5.0 * from_root
   F32(0.25 * moment / (moment + 3_000.0))
 }
 
 type Pane { canvas: Canvas, size: F64, rng: random.Rng, is_frozen: List<Bool> }
-type Fern = List<(Int, Part, F64)>  // Its pixels, what's at each, and how far it is from the root.
+type Fern = List<Crystal>
+
+// One pixel of a fern. `from_root` is how far the fern had grown to get there, in pixels.
+data Crystal { pixel: Int, part: Part, from_root: F64 }
 data Tip { x: F64, y: F64, heading: F64, from_root: F64 = 0.0 }
 
 fn Pane.next_fern(edit self) -> Fern {
@@ -75,9 +85,9 @@ fn Pane.grow(edit self, edit fern: Fern, part: Part, root: Tip, length: F64) {
   while grown < length {
     // The front only moves across or down, so each step is made of one move each way.
     tip.x += tip.heading.cos()
-    fern.push((@free_pixel(tip) else return, part, tip.from_root))
+    fern.push(@crystal_at(tip, part) else return)
     tip.y += tip.heading.sin()
-    fern.push((@free_pixel(tip) else return, part, tip.from_root))
+    fern.push(@crystal_at(tip, part) else return)
     tip.heading += bend
     tip.from_root += 1.0
     grown += 1.0
@@ -92,17 +102,21 @@ fn Pane.grow(edit self, edit fern: Fern, part: Part, root: Tip, length: F64) {
   }
 }
 
-// The pixel under a tip, unless that's off the picture or another fern has it.
-fn Pane.free_pixel(self, tip: Tip) -> Int? {
+// What forms under a tip, unless that's off the picture or another fern has the pixel.
+fn Pane.crystal_at(self, tip: Tip, part: Part) -> Crystal? {
   x = try tip.x.floor().to_int(0, @canvas.width - 1)
   y = try tip.y.floor().to_int(0, @canvas.height - 1)
   pixel = y * @canvas.width + x
-  if @is_frozen[pixel] { none } else { pixel }
+  if @is_frozen[pixel] { none } else { Crystal { pixel, part, from_root: tip.from_root } }
 }
 
 test "ferns cover part of the picture, and only make it faster" {
   var resistance = List.filled(200 * 200, F32(1))
-  scratch(edit resistance, Canvas { width: 200, height: 200 }, 100, 1, [])
+  scratch(edit resistance, Canvas { width: 200, height: 200 }, 100, 1, Starts {
+    pixels: [],
+    largest: 0,
+  })
+
   expect resistance.all(time => 0.0 < time <= 1.0)
   expect 2_000 < resistance.count(time => time < 1.0) < 20_000
 }

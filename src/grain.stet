@@ -1,8 +1,8 @@
 // The resistance that gives each kind of dissolve its look.
 import parallel
+import ./front { Starts }
 import ./frost
 import ./noise { Noise }
-import ./ranking { Pixel }
 import ./shapes { Canvas, Length }
 
 pub type Material = frost | smoke | paper
@@ -10,16 +10,16 @@ pub type Material = frost | smoke | paper
 // `size` is roughly the width of the largest features, in pixels.
 pub data Grain { material: Material, size: Length, seed: u64 }
 
-// The time that the front takes to cross each pixel, which is always above 0. Within large starts,
-// frost's ferns are delayed by different amounts.
-pub fn Grain.resistance(self, canvas: Canvas, large_starts: [Pixel] = []) -> List<F32> {
+// The time that the front takes to cross each pixel, which is always above 0. Only frost's depends
+// on the starts.
+pub fn Grain.resistance(self, canvas: Canvas, starts: Starts) -> List<F32> {
   claim result.size == canvas.area()
 
   noise = Noise { seed: @seed }
   match @material {
     :frost => {
       var glass = sample(canvas, @size, (x, y) => noise.fractal(12.0 * x, 12.0 * y, 2, 0.7).exp())
-      frost.scratch(edit glass, canvas, @size, @seed, large_starts)
+      frost.scratch(edit glass, canvas, @size, @seed, starts)
       glass
     }
     :smoke => sample(canvas, @size, (x, y) => smoke(noise, x, y))

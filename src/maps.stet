@@ -1,5 +1,6 @@
 // Turns a scene's marks into maps of the picture: what's protected, what's a barrier, and where the
 // front starts.
+import ./front { Starts }
 import ./meaning
 import ./ranking { Pixel, Zone }
 import ./region { Region }
@@ -91,9 +92,6 @@ pub fn barrier_map(scene: Scene) -> List<Bool> {
   is_barrier
 }
 
-// `are_points` says whether each `start` line starts just one pixel.
-pub data Starts { pixels: List<Pixel>, are_points: Bool }
-
 pub fn starts_of(scene: Scene, is_barrier: [Bool]) -> Starts {
   proved require meaning.maps_barriers(is_barrier, scene)
   claim if succeeds { result.pixels.all_distinct(pixel => pixel) }
@@ -103,7 +101,7 @@ pub fn starts_of(scene: Scene, is_barrier: [Bool]) -> Starts {
 
   claim succeeds or not meaning.has_usable_marks(scene)
 
-  var starts = Region(scene.canvas.area()), are_points = true
+  var starts = Region(scene.canvas.area()), largest = 0
   for number, mark in scene.starts {
     invariant every pixel: Pixel {
       starts.pixels.has(pixel)
@@ -117,10 +115,10 @@ pub fn starts_of(scene: Scene, is_barrier: [Bool]) -> Starts {
     }
 
     starts.add(free)
-    if free.size > 1 { are_points = false }
+    largest = max(largest, free.size)
   }
 
-  Starts { pixels: starts.pixels, are_points }
+  Starts { pixels: starts.pixels, largest }
 }
 
 pub proof fn zones_ignore_parts(scene: Scene, other: Scene) {

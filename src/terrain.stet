@@ -1,8 +1,7 @@
 // Lays a scene's starts, barriers and protected shapes over its grain.
-import ./front { Terrain }
+import ./front { Starts, Terrain }
 import ./kindling
-import ./maps { Starts }
-import ./ranking { Pixel, Zone }
+import ./ranking { Zone }
 import ./scene { Scene }
 
 // A barrier's own pixels crumble after the front has come up against it. A protected shape is slow
@@ -18,8 +17,7 @@ pub fn terrain_for(
 ) -> Terrain {
   claim result.canvas == scene.canvas and result.is_barrier == is_barrier
 
-  large_starts: [Pixel] = if starts.are_points { [] } else { starts.pixels }
-  var resistance = scene.grain.resistance(scene.canvas, large_starts)
+  var resistance = scene.grain.resistance(scene.canvas, starts)
   kindling.kindle(edit resistance, scene.canvas, starts.pixels, scene.grain.size)
   for pixel, zone in zones {
     if is_barrier[pixel] { resistance[pixel] *= barrier_drag }
