@@ -59,84 +59,114 @@ pub spec fn is_in_line_order(shapes: [ProtectedShape]) -> Bool {
 pub fn parse(text: Str) -> Scene {
   claim if succeeds { is_in_line_order(result.protected) }
 
-  var canvas: Canvas? = none, frames: Frame? = none, seed: u64? = none
-  var material: Material? = none, grain_size: Length? = none
-  var starts = List<Mark>(), barriers = List<Mark>(), goals = List<Goal>()
-  var protected = List<ProtectedShape>()
-  var numbers = Map<Text, Size>()  // Where each named shape is in `protected`.
-  var shares = List<NamedShare>()
+  var draft = Draft {}
   for index, line in text.trim_prefix("\u{feff}").lines() {
-    invariant is_in_line_order(protected)
-    invariant every shape in protected { shape.parts.all(mark => mark.line <= index) }
+    invariant is_in_line_order(draft.protected.shapes)
+    invariant every shape in draft.protected.shapes { shape.parts.all(mark => mark.line <= index) }
 
     uncommented = line.cut('#').0
     var words = Words { line: index + 1, text: uncommented, list: uncommented.words().list() }
     instruction = words.next() else continue
-    match instruction {
-      "size" if canvas is none => canvas = Canvas {
-        width: Side(words.number("a width", 1, max_side)),
-        height: Side(words.number("a height", 1, max_side)),
-      }
-      "frames" if frames is none => frames = words.frame("a number of frames")
-      "grain" if material is none => {
-        material = words.material()
-        if not words.is_done() { grain_size = words.length("the grain's size") }
-      }
-      "seed" if seed is none => seed = u64(words.number("a seed", 0, Int.max_value()))
-      "size" | "frames" | "grain" | "seed" => fail words.mistake("{instruction} is given twice")
-      "start" => starts.push(words.mark())
-      "barrier" => barriers.push(words.mark())
-      "protect" => {
-        name = words.label()
-        next = protected.size
-        number = if name is some(given) { numbers.get_or_insert(given, next) } else { next }
-        if number == next { protected.push(ProtectedShape { name, parts: [] }) }
-        if name is some(given) and number < protected.size - 1 { fail words.returns_to(given) }
-        protected[number].parts.push(words.mark())
-      }
-      "at" => {
-        goal = Goal { line: words.line, frame: words.frame("a frame"), amount: words.amount() }
-        if words.skip("of") {
-          :percent(percent) =
-            goal.amount else fail words.mistake("only a percentage may come before 'of'")
-          name = words.next() else fail words.expected("a protected shape's name")
-          shares.push(NamedShare { index: goals.size, percent, name })
-        }
-
-        goals.push(goal)
-      }
-      else => fail words.expected("size, frames, grain, seed, start, barrier, protect or at")
-    }
-
+    draft.read(instruction, edit words)
     if words.next() is not none { fail words.expected("the end of the line") }
   }
 
-  for share in shares {
-    edit goal = goals[share.index]
-    number = numbers.get(share.name)
-      else fail Mistake { line: goal.line, message: "no protected shape is named '{share.name}'" }
-    goal.amount = :share(share.percent, number)
-  }
+  draft.finish()
+}
 
-  size = canvas else fail missing("size")
-  if starts.is_empty() { fail missing("start") }
+// What the lines so far have said.
+type Draft {
+  canvas: Canvas? = none,
+  frames: Frame? = none,
+  material: Material? = none,
+  grain_size: Length? = none,
+  seed: u64? = none,
+  starts: List<Mark> = [],
+  barriers: List<Mark> = [],
+  protected: Roster = Roster {},
+  goals: List<WrittenGoal> = [],
+}
+
+// Reads what follows an instruction on its line.
+fn Draft.read(edit self, instruction: Str, edit words: Words) {
+  match instruction {
+    "size" if @canvas is none => @canvas = words.canvas()
+    "frames" if @frames is none => @frames = words.frame("a number of frames")
+    "grain" if @material is none => {
+      @material = words.material()
+      if not words.is_done() { @grain_size = words.length("the grain's size") }
+    }
+    "seed" if @seed is none => @seed = u64(words.number("a seed", 0, Int.max_value()))
+    "size" | "frames" | "grain" | "seed" => fail words.mistake("{instruction} is given twice")
+    "start" => @starts.push(words.mark())
+    "barrier" => @barriers.push(words.mark())
+    "protect" => {
+      name = words.label()
+      if name is some(given) and @protected.has_moved_on_from(given) {
+        fail words.returns_to(given)
+      }
+
+      @protected.add(name, words.mark())
+    }
+    "at" => @goals.push(words.goal())
+    else => fail words.expected("size, frames, grain, seed, start, barrier, protect or at")
+  }
+}
+
+fn Draft.finish(take self) -> Scene {
+  goals = @goals.map(goal => goal.resolve(@protected))
+  canvas = @canvas else fail missing("size")
+  if @starts.is_empty() { fail missing("start") }
   Scene {
-    canvas: size,
-    frames: frames else fail missing("frames"),
+    canvas,
+    frames: @frames else fail missing("frames"),
     grain: Grain {
-      material: material else :paper,
-      size: grain_size else max(size.width, size.height).ceil_div(grains_across),
-      seed: seed else 0,
+      material: @material else :paper,
+      size: @grain_size else max(canvas.width, canvas.height).ceil_div(grains_across),
+      seed: @seed else 0,
     },
-    starts,
-    barriers,
-    protected,
+    starts: @starts,
+    barriers: @barriers,
+    protected: @protected.shapes,
     goals,
   }
 }
 
-// The amount of the goal at `index`. Its name is looked up last, since its shape may come after it.
-data NamedShare { index: Size, percent: Percent, name: Text }
+// The protected shapes so far. `numbers` says where each named one is among them.
+type Roster { shapes: List<ProtectedShape> = [], numbers: Map<Text, Size> = Map() }
+
+fn Roster.ends_with(self, name: Str) -> Bool { @numbers.get(name) == @shapes.size - 1 }
+
+// Whether another shape has come after the one with this name.
+fn Roster.has_moved_on_from(self, name: Str) -> Bool { @numbers.has(name) and not @ends_with(name) }
+
+// Adds a part to the last shape if that has this name, and otherwise begins a new shape.
+fn Roster.add(edit self, take name: Text?, take mark: Mark) {
+  if name is some(given) and @ends_with(given) {
+    @shapes[@shapes.size - 1].parts.push(mark)
+    return
+  }
+
+  if name is some(given) { @numbers[given] = @shapes.size }
+  @shapes.push(ProtectedShape { name, parts: [mark] })
+}
+
+// An `at` line. A name is only looked up at the end, since its shape may be on a later line.
+data WrittenGoal { line: Int, frame: Frame, amount: WrittenAmount }
+type WrittenAmount = plain(Amount) | share(Percent, name: Text)
+
+fn WrittenGoal.resolve(self, protected: Roster) -> Goal {
+  amount: Amount = match @amount {
+    :plain(plain) => plain
+    :share(percent, name) => {
+      number = protected.numbers.get(name)
+        else fail Mistake { line: @line, message: "no protected shape is named '{name}'" }
+      :share(percent, number)
+    }
+  }
+
+  Goal { line: @line, frame: @frame, amount }
+}
 
 // By default, this many grains fit along the picture's longer side.
 const grains_across = 8
@@ -196,6 +226,13 @@ fn Words.coordinate(edit self, what: Str) -> Coordinate {
   @number(what, -max_coordinate, max_coordinate)
 }
 
+fn Words.canvas(edit self) -> Canvas {
+  Canvas {
+    width: Side(@number("a width", 1, max_side)),
+    height: Side(@number("a height", 1, max_side)),
+  }
+}
+
 fn Words.point(edit self) -> Point { Point { x: @coordinate("an x"), y: @coordinate("a y") } }
 
 // Reads points to the end of the line.
@@ -250,7 +287,18 @@ fn Words.shape(edit self) -> Shape {
   }
 }
 
-fn Words.amount(edit self) -> Amount {
+fn Words.goal(edit self) -> WrittenGoal {
+  WrittenGoal { line: @line, frame: @frame("a frame"), amount: @amount() }
+}
+
+fn Words.amount(edit self) -> WrittenAmount {
+  amount = @plain_amount()
+  if not @skip("of") { return :plain(amount) }
+  :percent(percent) = amount else fail @mistake("only a percentage may come before 'of'")
+  :share(percent, @next() else fail @expected("a protected shape's name"))
+}
+
+fn Words.plain_amount(edit self) -> Amount {
   if @next() is some(word) and parse_amount(word) is some(amount) { return amount }
   fail @expected("0% to 100% with up to 4 decimals, a count such as 5000px, or unprotected")
 }
