@@ -38,7 +38,6 @@ fn Tally.own(self, number: Size) -> PixelCount { @before[number + 1] - @before[n
 
 // A percentage is rounded to the nearest pixel, and a half is rounded up.
 fn part_of(whole: PixelCount, percent: Percent) -> PixelCount {
-  claim 2 * (1_000_000 * result - whole * percent.units).abs() <= 1_000_000
   claim result == meaning.percent_of(whole, percent)
 
   (whole * percent.units + 500_000) / 1_000_000

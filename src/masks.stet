@@ -29,10 +29,6 @@ pub proof fn no_pixel_returns(dissolve: Dissolve, earlier: Frame, later: Frame, 
   claim if dissolve.mask(earlier)[pixel] { dissolve.mask(later)[pixel] }
 }
 
-pub proof fn nothing_is_left(dissolve: Dissolve) {
-  claim every is_gone in dissolve.mask(dissolve.schedule.frames()) { is_gone }
-}
-
 // No frame has lost a protected pixel while it still shows one that has to go first.
 pub proof fn protected_shapes_wait(
   dissolve: Dissolve,

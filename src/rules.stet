@@ -88,38 +88,11 @@ pub proof fn only_protected_shapes_linger(scene: Scene, goal: Goal, pixel: Size)
 
   if Plan(scene) returns planned and planned.dissolve.mask(goal.frame) returns mask {
     zones = planned.zones
-    prove every other, zone in zones {
-      (not must_precede(zone, zones[pixel]) or not mask[pixel] or mask[other])
-        and (not must_precede(zones[pixel], zone) or not mask[other] or mask[pixel])
-    } by {
-      if must_precede(zone, zones[pixel]) {
-        masks.protected_shapes_wait(planned.dissolve, zones, goal.frame, other, pixel)
-      }
 
-      if must_precede(zones[pixel], zone) {
-        masks.protected_shapes_wait(planned.dissolve, zones, goal.frame, pixel, other)
-      }
-    }
-
-    prove zones.count(zone => zone is not :protected(_)) == meaning.unprotected_count(scene)
-    compares_counts(mask, zones, pixel)
-  }
-}
-
-// Of the gone pixels and the unprotected ones, a set that holds the other is no smaller than it,
-// and is larger if they differ at `at`.
-proof fn compares_counts(mask: [Bool], zones: [Zone], at: Size) {
-  require mask.size == zones.size
-
-  spec excess = mask.count(is_gone => is_gone) - zones.count(zone => zone is not :protected(_))
-  spec differs = at < mask.size and mask[at] == (zones[at] is :protected(_))
-  claim if every i, zone in zones { mask[i] or zone is :protected(_) } { excess >= Int(differs) }
-  claim if every i, zone in zones { not mask[i] or zone is not :protected(_) } {
-    -excess >= Int(differs)
-  }
-
-  if mask.size > 0 {
-    compares_counts(mask[..mask.size - 1], zones[..mask.size - 1], at)
+    // That's the same as 0% of the first shape.
+    prove goes_in_order(mask, zones)
+    stops_within_shape(mask, zones, scene, 0, 0)
+    no_share_spares_all(mask, scene, pixel)
   }
 }
 
@@ -137,12 +110,7 @@ pub proof fn timed_frames_lose_their_share(scene: Scene, goal: Goal) {
     zones = planned.zones
 
     // The zones go in order, so the frame's count decides where it stops.
-    prove every first, zone in zones {
-      every second, other in zones {
-        not must_precede(zone, other) or not mask[second] or mask[first]
-      }
-    }
-
+    prove goes_in_order(mask, zones)
     stops_within_shape(mask, zones, scene, percent, number)
   }
 }

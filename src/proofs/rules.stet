@@ -2,6 +2,15 @@
 // that it's timed by.
 part of rules
 
+// Whether no pixel is gone while one that must precede it is left.
+spec fn goes_in_order(mask: [Bool], zones: [Zone]) -> Bool {
+  mask.size == zones.size and every first, zone in zones {
+    every second, other in zones {
+      not must_precede(zone, other) or not mask[second] or mask[first]
+    }
+  }
+}
+
 proof fn stops_within_shape(
   mask: [Bool],
   zones: [Zone],
@@ -13,12 +22,7 @@ proof fn stops_within_shape(
   require mask.count(is_gone => is_gone)
     == meaning.count_before(scene, number)
       + meaning.percent_of(meaning.own_count(scene, number), percent)
-  require every first, zone in zones {
-    every second, other in zones {
-      not must_precede(zone, other) or not mask[second] or mask[first]
-    }
-  }
-
+  require goes_in_order(mask, zones)
   claim has_lost_share(mask, scene, percent, number)
 
   prove every pixel, zone in zones {
@@ -37,6 +41,14 @@ proof fn stops_within_shape(
   }
 
   counts_around_shape(mask, zones, number, 0)
+}
+
+proof fn no_share_spares_all(mask: [Bool], scene: Scene, pixel: Size) {
+  require has_lost_share(mask, scene, 0, 0), pixel < mask.size
+  claim mask[pixel] != meaning.is_protected(scene, pixel)
+
+  prove range_list(0, mask.size)[pixel] == pixel
+  prove not (mask[pixel] and meaning.is_protected_by(scene, pixel, 0))
 }
 
 spec fn shape_in(zone: Zone) -> Int {
