@@ -12,6 +12,24 @@ fn with_tool(body: fn()) {
   scenarios.run(main, autostart: false, files: files, body)
 }
 
+// Every file and folder on the machine.
+fn on_disk() -> (Map<Text, List<u8>>, Map<Text, Bool>) {
+  main_host().edit_disk(disk => (disk.files, disk.folders))
+}
+
+fn expect_no_change(body: fn()) {
+  before = on_disk()
+  body()
+  expect on_disk() == before
+}
+
+// A refusal prints just its message, and changes nothing on disk.
+fn expect_refusal(arguments: Str, exit_code: Int, message: Str) {
+  expect_no_change(() => {
+    expect run_command(arguments) == CommandResult { exit_code, stderr: "dissolve: {message}\n" }
+  })
+}
+
 test "the master and each frame are saved" with scenarios {
   with_tool(() => {
     expect run_command("two masks") == CommandResult {
@@ -40,8 +58,7 @@ test "a scene with a mistake leaves the earlier masks alone" with scenarios {
   with_tool(() => {
     expect run_command("two masks").exit_code == 0
     write_file("bad", "size 2 1\nframes 2\nstart point 1 0\nat 3 50%")
-    expect run_command("bad masks")
-      == CommandResult { exit_code: 1, stderr: "dissolve: bad:4: that's after the final frame\n" }
+    expect_refusal("bad masks", 1, "bad:4: that's after the final frame")
     expect read_file_bytes("masks/master.ppm") is not none
   })
 }
@@ -55,10 +72,11 @@ test "a scene that seals off too much gets a suggestion, unless it has one frame
     )
 
     write_file("iris.scene", "size 10 1\nframes {frames}\nstart point 0 0\nbarrier point 1 0\n")
-    expect run_command("iris.scene masks") == CommandResult {
-      exit_code: 1,
-      stderr: "dissolve: iris.scene: barriers seal off 8px, but only {remedy}, or add a start behind them\n",
-    }
+    expect_refusal(
+      "iris.scene masks",
+      1,
+      "iris.scene: barriers seal off 8px, but only {remedy}, or add a start behind them",
+    )
   })
 }
 
@@ -76,20 +94,15 @@ test "timing that can't be met is refused with its line, and changes nothing" wi
     )
 
     write_file("timed.scene", "size 8 4\nframes 4\nstart point 0 0\n{lines}")
-    before = on_disk()
-    expect run_command("timed.scene masks")
-      == CommandResult { exit_code: 1, stderr: "dissolve: timed.scene:{complaint}\n" }
-    expect on_disk() == before
+    expect_refusal("timed.scene masks", 1, "timed.scene:{complaint}")
   })
 }
 
 test "each other failure has a message and an exit code" with scenarios {
   with_tool(() => {
     write_file("empty", "")
-    expect run_command("empty masks")
-      == CommandResult { exit_code: 1, stderr: "dissolve: empty: the scene needs a 'size' line\n" }
-    expect run_command("x masks")
-      == CommandResult { exit_code: 2, stderr: "dissolve: \"x\": no such file or folder\n" }
+    expect_refusal("empty masks", 1, "empty: the scene needs a 'size' line")
+    expect_refusal("x masks", 2, "\"x\": no such file or folder")
     expect run_command("two three").exit_code == 2
     expect run_command("two").exit_code == 2
   })
@@ -120,16 +133,8 @@ test "whatever fails, a folder with a master has just that dissolve's frames" wi
   })
 }
 
-// Every file and folder on the machine.
-fn on_disk() -> (Map<Text, List<u8>>, Map<Text, Bool>) {
-  main_host().edit_disk(disk => (disk.files, disk.folders))
-}
-
-fn refusal_for(path: Str) -> CommandResult {
-  CommandResult {
-    exit_code: 2,
-    stderr: "dissolve: \"{path}\" has a mask's name, but isn't a mask: move it, or choose another folder\n",
-  }
+fn in_the_way(path: Str) -> Text {
+  "\"{path}\" has a mask's name, but isn't a mask: move it, or choose another folder"
 }
 
 test "a folder of footage is refused, and the footage is kept" with scenarios {
@@ -137,9 +142,7 @@ test "a folder of footage is refused, and the footage is kept" with scenarios {
     write_file("dream.scene", "size 8 4\nframes 3\nstart point 0 0\n")
     write_file("footage/frame_00029.ppm", "P6\n2 1\n255\nAmzAmy")
     write_file("footage/frame_00030.ppm", "P6\n2 1\n255\nAmzAmx")
-    before = on_disk()
-    expect run_command("dream.scene footage") == refusal_for("footage/frame_00029.ppm")
-    expect on_disk() == before
+    expect_refusal("dream.scene footage", 2, in_the_way("footage/frame_00029.ppm"))
   })
 }
 
@@ -150,9 +153,7 @@ test "a scene that's named like the master is kept" with scenarios {
       "size 10 1\nframes 5\nstart point 0 0\nbarrier point 4 0\nprotect point 1 0\n",
     )
 
-    before = on_disk()
-    expect run_command("masks/master.ppm masks") == refusal_for("masks/master.ppm")
-    expect on_disk() == before
+    expect_refusal("masks/master.ppm masks", 2, in_the_way("masks/master.ppm"))
     expect run_command("masks/master.ppm elsewhere") == CommandResult {
       stdout: """
         frame    removed       gone
@@ -230,24 +231,21 @@ test "whatever the folder holds, a run replaces just the masks, or changes nothi
   with_tool(() => {
     forms = Map.of(items, item => (item.name, item.form else item.name.form else Form.frame))
     for name, form in forms { put("masks/{name.text}", form) }
-    before = on_disk()
-    outcome = run_command("two masks")
-    in_the_way = Name.all.first_where(name => {
+    first_other = Name.all.first_where(name => {
       name.form is some(right) and forms.get(name) is some(form) and form != right
     })
 
-    if in_the_way is some(name) {
-      expect outcome == refusal_for("masks/{name.text}")
-      expect on_disk() == before
+    if first_other is some(name) {
+      expect_refusal("two masks", 2, in_the_way("masks/{name.text}"))
       return
     }
 
-    expect outcome.exit_code == 0
+    var (files, folders) = on_disk()
+    expect run_command("two masks").exit_code == 0
     after = on_disk()
 
     // Those are the files of a run into an empty folder, and all that didn't have a mask's name.
     expect run_command("two fresh").exit_code == 0
-    var (files, folders) = before
     for name in Name.all {
       if name.form is not none { _ = files.swap_remove("masks/{name.text}") }
     }
@@ -265,9 +263,7 @@ test "a mistake in the scene comes before a file that's in the way" with scenari
   with_tool(() => {
     put("masks/master.ppm", :empty)
     write_file("walled", "size 3 1\nframes 1\nstart point 0 0\nbarrier point 1 0")
-    before = on_disk()
-    expect run_command("walled masks").exit_code == 1
-    expect on_disk() == before
+    expect_no_change(() => { expect run_command("walled masks").exit_code == 1 })
   })
 }
 
@@ -278,9 +274,7 @@ test "on a disk that ignores case, a picture is in the way whatever its name's c
     name = each("Master.ppm", "FRAME_00002.PPM")
     put("masks/frame_00001.ppm", :frame)
     put("masks/{name}", :color)
-    before = on_disk()
-    expect run_command("two masks") == refusal_for("masks/{name.lower_ascii()}")
-    expect on_disk() == before
+    expect_refusal("two masks", 2, in_the_way("masks/{name.lower_ascii()}"))
   })
 }
 
@@ -288,9 +282,7 @@ test "whatever fails, a folder with a picture in the way is left as it was" with
   with_tool(() => {
     expect run_command("three masks").exit_code == 0
     put("masks/frame_00002.ppm", :color)
-    before = on_disk()
-    simulate(() => { expect run_command("two masks").exit_code != 0 })
-    expect on_disk() == before
+    expect_no_change(() => simulate(() => { expect run_command("two masks").exit_code != 0 }))
   })
 }
 
@@ -461,17 +453,12 @@ test "a matte that can't be used is refused, and nothing changes" with scenarios
 
     role = each("start", "barrier", "protect")
     write_file("bad", "size 8 4\nframes 3\nstart point 0 0\n{role} matte {matte}\n")
-    before = on_disk()
-    expect run_command("bad masks") == CommandResult { exit_code, stderr: "dissolve: {message}\n" }
-    expect on_disk() == before
+    expect_refusal("bad masks", exit_code, message)
   })
 }
 
-fn refusal_for_matte(matte: Str, mask: Str) -> CommandResult {
-  CommandResult {
-    exit_code: 2,
-    stderr: "dissolve: the matte \"{matte}\" is the mask \"{mask}\", which this run would remove: use a copy, or choose another folder\n",
-  }
+fn among_masks(matte: Str, mask: Str) -> Text {
+  "the matte \"{matte}\" is the mask \"{mask}\", which this run would remove: use a copy, or choose another folder"
 }
 
 test "an earlier frame can be a matte, but not for a run that would remove it" with scenarios {
@@ -483,10 +470,11 @@ test "an earlier frame can be a matte, but not for a run that would remove it" w
       "size 8 4\nframes 4\nstart point 7 3\nprotect matte ../masks/frame_00002.ppm\nat 2 unprotected\n",
     )
 
-    before = on_disk()
-    expect run_command("shot/again.scene masks")
-      == refusal_for_matte("shot/../masks/frame_00002.ppm", "masks/frame_00002.ppm")
-    expect on_disk() == before
+    expect_refusal(
+      "shot/again.scene masks",
+      2,
+      among_masks("shot/../masks/frame_00002.ppm", "masks/frame_00002.ppm"),
+    )
     expect run_command("shot/again.scene elsewhere") == CommandResult {
       stdout: """
         frame    removed       gone
@@ -512,9 +500,7 @@ test "any mask is kept that's used as any kind of shape" with scenarios {
     expect run_command("three masks").exit_code == 0
     mask = each("masks/frame_00001.ppm", "masks/frame_00002.ppm", "masks/master.ppm")
     write_scene_with_copy("{each("start", "barrier", "protect")} matte {mask}")
-    before = on_disk()
-    expect run_command("again masks") == refusal_for_matte("./{mask}", mask)
-    expect on_disk() == before
+    expect_refusal("again masks", 2, among_masks("./{mask}", mask))
   })
 }
 
@@ -532,9 +518,7 @@ test "whatever fails, a mask that's used as a matte is kept" with scenarios {
   with_tool(() => {
     expect run_command("three masks").exit_code == 0
     write_scene_with_copy("protect matte masks/frame_00002.ppm")
-    before = on_disk()
-    simulate(() => { expect run_command("again masks").exit_code != 0 })
-    expect on_disk() == before
+    expect_no_change(() => simulate(() => { expect run_command("again masks").exit_code != 0 }))
   })
 }
 
@@ -590,10 +574,11 @@ test "two eyes that share a name are held as a pair" with scenarios {
         """,
     )
 
-    before = on_disk()
-    expect run_command("again.scene masks")
-      == refusal_for_matte("./masks/frame_00004.ppm", "masks/frame_00004.ppm")
-    expect on_disk() == before
+    expect_refusal(
+      "again.scene masks",
+      2,
+      among_masks("./masks/frame_00004.ppm", "masks/frame_00004.ppm"),
+    )
   })
 }
 
@@ -729,13 +714,11 @@ test "a shape whose parts are all inside later shapes can't be timed" with scena
     }
 
     write_file("timed.scene", "{hidden}\nat 1 50% of eyes\n")
-    before = on_disk()
-    expect run_command("timed.scene masks") == CommandResult {
-      exit_code: 1,
-      stderr: "dissolve: timed.scene:7: that shape is wholly inside later shapes, so it has no pixels of its own to time\n",
-    }
-
-    expect on_disk() == before
+    expect_refusal(
+      "timed.scene masks",
+      1,
+      "timed.scene:7: that shape is wholly inside later shapes, so it has no pixels of its own to time",
+    )
   })
 }
 
@@ -759,11 +742,7 @@ test "a part that covers nothing is a mistake on its own line" with scenarios {
         """,
     )
 
-    before = on_disk()
-    expect run_command("off.scene masks")
-      == CommandResult { exit_code: 1, stderr: "dissolve: off.scene:6: {complaint}\n" }
-
-    expect on_disk() == before
+    expect_refusal("off.scene masks", 1, "off.scene:6: {complaint}")
   })
 }
 
@@ -781,13 +760,11 @@ test "a part that comes after another shape is refused, and nothing changes" wit
         """,
     )
 
-    before = on_disk()
-    expect run_command("split.scene masks") == CommandResult {
-      exit_code: 1,
-      stderr: "dissolve: split.scene:6: another shape comes between the parts of 'eyes': put the lines of 'eyes' together\n",
-    }
-
-    expect on_disk() == before
+    expect_refusal(
+      "split.scene masks",
+      1,
+      "split.scene:6: another shape comes between the parts of 'eyes': put the lines of 'eyes' together",
+    )
   })
 }
 
@@ -799,18 +776,15 @@ test "a binary matte with Windows line ends is refused, and nothing changes" wit
       each(concat(["P5\r\n4 1\r\n255\r\n", [255, 0, 0, 0]]), concat(["P5\r\n4 1\r\n126\r\n~!!!"])),
     )
 
-    before = on_disk()
-    expect run_command("windows.scene masks") == CommandResult {
-      exit_code: 2,
-      stderr: "dissolve: \"./face.pgm\" looks damaged by Windows line ends: save it again with a line feed alone after its maximum\n",
-    }
-
-    expect on_disk() == before
+    expect_refusal(
+      "windows.scene masks",
+      2,
+      "\"./face.pgm\" looks damaged by Windows line ends: save it again with a line feed alone after its maximum",
+    )
   })
 }
 
-test "a folder that ends in /. is saved to, and a mask in it that's a matte is kept"
-    with scenarios {
+test "a binary matte's lines may end with returns, and a plain one's as on Windows" with scenarios {
   with_tool(() => {
     write_file("return.pgm", "P5\r4 1\r126\r\n!~~")
     write_file("plain.pgm", "P2\r\n4 1\r\n1\r\n0 0 0 1\r\n")
@@ -826,8 +800,7 @@ test "a folder that ends in /. is saved to, and a mask in it that's a matte is k
         """,
     )
 
-    (folder, plainly) = each(("masks/.", "masks"), ("./.", "."))
-    expect run_command("sound.scene {folder}") == CommandResult {
+    expect run_command("sound.scene masks") == CommandResult {
       stdout: """
         frame    removed       gone
             1          2          2
@@ -838,14 +811,29 @@ test "a folder that ends in /. is saved to, and a mask in it that's a matte is k
 
         """,
     }
+  })
+}
+
+test "a folder that ends in /. is saved to, and a mask in it that's a matte is kept"
+    with scenarios {
+  with_tool(() => {
+    (folder, plainly) = each(("masks/.", "masks"), ("./.", "."))
+    expect run_command("three {folder}") == CommandResult {
+      stdout: """
+        frame    removed       gone
+            1          1          1
+            2          1          2
+            3          1          3
+
+        """,
+    }
 
     mask = "{plainly}/frame_00002.ppm"
     write_file("again.scene", "size 4 1\nframes 2\nstart point 0 0\nprotect matte {mask}\n")
-    before = on_disk()
-    outcome = run_command("again.scene {folder}")
-    expect outcome == run_command("again.scene {plainly}")
-    expect outcome.exit_code == 2 and outcome.stderr.contains("is the mask \"{mask}\"")
-    expect on_disk() == before
+    matte = "./{mask.trim_prefix("./")}"  // The message leaves out a second ./
+    for spelling in [folder, plainly] {
+      expect_refusal("again.scene {spelling}", 2, among_masks(matte, mask))
+    }
   })
 }
 
@@ -998,7 +986,7 @@ test "a lost matte comes after the wording, and before the scene's other mistake
     )
 
     write_file("bad", "size 8 4\nframes 3\nstart point 0 0\n{lines}\n")
-    expect run_command("bad masks") == CommandResult { exit_code, stderr: "dissolve: {message}\n" }
+    expect_refusal("bad masks", exit_code, message)
   })
 }
 
@@ -1009,10 +997,7 @@ test "a start is only refused if all of it is under a barrier" with scenarios {
       "size 8 4\nframes 3\nstart rectangle 0 0 4 1\nstart point 2 2\nbarrier line 1 2 0 2 3\n",
     )
 
-    expect run_command("under.scene masks") == CommandResult {
-      exit_code: 1,
-      stderr: "dissolve: under.scene:4: that start is under a barrier\n",
-    }
+    expect_refusal("under.scene masks", 1, "under.scene:4: that start is under a barrier")
   })
 }
 
@@ -1023,9 +1008,10 @@ test "a sharp bend in a barrier seals off a few stray pixels" with scenarios {
       "size 960 540\nframes 1\nstart point 0 0\nbarrier line 1 100 100 800 400 120 200\n",
     )
 
-    expect run_command("bend.scene masks") == CommandResult {
-      exit_code: 1,
-      stderr: "dissolve: bend.scene: barriers seal off 4px, but only 0px go before the final frame: schedule more by then, or add a start behind them\n",
-    }
+    expect_refusal(
+      "bend.scene masks",
+      1,
+      "bend.scene: barriers seal off 4px, but only 0px go before the final frame: schedule more by then, or add a start behind them",
+    )
   })
 }
