@@ -1,21 +1,16 @@
-import ./front { Terrain }
-import ./shapes { Side }
+import ./front { read_map }
+import ./survey { Survey }
 
-// In a map, S is a start and # a barrier.
-fn survey(rows: [Str]) -> (Arrivals, Areas, List<u32>) {
-  cells = rows.join("").into_bytes()
-  canvas = Canvas { width: Side(rows[0].size), height: Side(rows.size) }
-  is_barrier = cells.map(cell => cell == '#')
-  starts = List.filled_by(cells.size, pixel => Pixel(pixel)).filter(pixel => cells[pixel] == 'S')
-  resistance = List.filled(cells.size, F32(1))
-  arrivals = front.spread(Terrain { canvas, resistance, is_barrier }, starts)
-  areas = Areas(arrivals, canvas, is_barrier)
-  (arrivals, areas, areas.entries(arrivals, canvas))
+fn survey_map(rows: [Str]) -> (Arrivals, Survey) {
+  (terrain, starts) = read_map(rows)
+  arrivals = front.spread(terrain, starts)
+  (arrivals, Survey(arrivals, terrain.canvas, terrain.is_barrier))
 }
 
 // Shows each sealed pixel's area, and a dot for any other pixel.
 fn numbered(rows: [Str]) -> List<Text> {
-  (arrivals, areas, _) = survey(rows)
+  (arrivals, found) = survey_map(rows)
+  areas = found.areas
   List
     .filled_by(areas.numbers.size, at => if arrivals.is_sealed(at) {
       "{areas.numbers[at]}"
@@ -41,11 +36,11 @@ test "areas that share a barrier are still two" {
 test "all that's behind a second barrier is one area, which lies behind just those it adjoins" {
   row = "..#S#.#.#.."
   expect numbered([row]) == ["11...220000"]
-  expect survey([row]).1.behind == [none, none, 0]
+  expect survey_map([row]).1.areas.behind == [none, none, 0]
 }
 
 test "a sealed pixel's entry is the turn of the barrier pixel that let the front in" {
-  (arrivals, _, entries) = survey(["..#S..#.."])
+  (arrivals, found) = survey_map(["..#S..#.."])
   expect arrivals.turns == [6, 5, 1, 0, 2, 3, 4, 7, 8]
-  expect entries == [1, 1, 1, 0, 2, 3, 4, 4, 4]
+  expect found.entries == [1, 1, 1, 0, 2, 3, 4, 4, 4]
 }

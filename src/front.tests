@@ -1,7 +1,7 @@
 import ./shapes { Side }
 
 // In a map, S is a start, # a barrier and ~ slow ground.
-fn spread_over(rows: [Str]) -> Arrivals {
+pub fn read_map(rows: [Str]) -> (Terrain, List<Pixel>) {
   cells = rows.join("").into_bytes()
   terrain = Terrain {
     canvas: Canvas { width: Side(rows[0].size), height: Side(rows.size) },
@@ -10,6 +10,11 @@ fn spread_over(rows: [Str]) -> Arrivals {
   }
 
   starts = List.filled_by(cells.size, pixel => Pixel(pixel)).filter(pixel => cells[pixel] == 'S')
+  (terrain, starts)
+}
+
+fn spread_over(rows: [Str]) -> Arrivals {
+  (terrain, starts) = read_map(rows)
   spread(terrain, starts)
 }
 

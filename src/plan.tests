@@ -243,10 +243,19 @@ fn Patch.matte(self, scale: Int) -> Matte {
   Matte { width, height: 8 * scale, is_painted }
 }
 
-// The masks, or what's wrong with the scene.
-fn outcome_of(described: Scene) -> Text {
-  planned = Plan(described) catch mistake { return "{mistake.line else 0}: {mistake.message}" }
-  "{planned.dissolve.master()} {report.describe(described, planned)}"
+// `masks` describes the masks, or else what's wrong with the scene, and then there's no report.
+data Outcome { masks: Text, report: Text? }
+
+fn outcome_of(described: Scene) -> Outcome {
+  planned = Plan(described) catch mistake {
+    return Outcome { masks: "{mistake.line else 0}: {mistake.message}", report: none }
+  }
+
+  dissolve = planned.dissolve
+  Outcome {
+    masks: "{dissolve.ranking.order} {dissolve.schedule.gone} {dissolve.master()}",
+    report: report.describe(described, planned),
+  }
 }
 
 test "a matte does just what the same drawn shape does" (patches: [Patch; 4]) {
@@ -267,12 +276,6 @@ test "a matte does just what the same drawn shape does" (patches: [Patch; 4]) {
 fn matte_of_all(patches: [Patch]) -> Matte {
   is_painted = List.filled_by(72, pixel => patches.any(patch => patch.covers(pixel)))
   Matte { width: 9, height: 8, is_painted }
-}
-
-// The order in which the pixels go and how many in each frame, or what's wrong with the scene.
-fn masks_of(described: Scene) -> Text {
-  dissolve = (Plan(described) catch mistake { return mistake.message }).dissolve
-  "{dissolve.ranking.order} {dissolve.schedule.gone}"
 }
 
 data Part { patch: Patch, is_painted: Bool }
@@ -308,7 +311,7 @@ test "a shape in parts makes the same masks as one matte of just those pixels" (
   in_parts = scene.parse("{opening}\n{lines.join("\n")}\n{later}")
   var whole = scene.parse("{opening}\nprotect eyes: matte whole.pgm\n{later}")
   whole.mattes["whole.pgm"] = matte_of_all(parts.map(piece => piece.patch))
-  expect masks_of(Scene { ..in_parts, mattes }) == masks_of(whole)
+  expect outcome_of(Scene { ..in_parts, mattes }).masks == outcome_of(whole).masks
 }
 
 type Third = Int where 0 <= it <= 2
@@ -362,15 +365,10 @@ fn pass_over(edit is_passed: [Bool], zones: [Zone], pixel: Int) {
 
 fn are_adjacent(a: Int, b: Int) -> Bool { (a % 24 - b % 24).abs() + (a / 24 - b / 24).abs() == 1 }
 
-data Pocket { x: Small, y: Small, radius: Quarter }
-type Quarter = Int where 0 <= it <= 3
-
-fn Pocket.text(self) -> Text { "barrier ring {9 + 2 * @x} {@y} {@radius + 1} 1" }
-
 test "no hole opens away from the front, unless a sealed area has run out of time" (
   material: grain.Material,
   seed: u32,
-  pockets: [Pocket; 2],
+  hoops: [Hoop; 2],
   patch: Patch,
 ) {
   deadline = each(150, 180, 192)
@@ -380,7 +378,7 @@ test "no hole opens away from the front, unless a sealed area has run out of tim
     grain {material.name} 6
     seed {seed}
     start point 0 0
-    {pockets.map(pocket => pocket.text()).join("\n")}
+    {hoops.map(hoop => hoop.small_text()).join("\n")}
     protect rectangle {9 + 2 * patch.x} {patch.y} {patch.width + 1} {patch.height + 1}
     at 1 {deadline}px
     """))
@@ -520,10 +518,16 @@ type Radius = Int where 2 <= it <= 7
 data Hoop { x: Across, y: Down, radius: Radius, is_double: Bool }
 type Hoops = List<Hoop> where 1 <= it.size <= 5
 
+fn ring(x: Int, y: Int, radius: Int) -> Text { "barrier ring {x} {y} {radius} 1" }
+
+// For a picture that's 64 by 32.
 fn Hoop.text(self) -> Text {
-  inner = if @is_double { "\nbarrier ring {@x} {@y} {@radius / 2} 1" } else { "" }
-  "barrier ring {@x} {@y} {@radius} 1{inner}"
+  outer = ring(@x, @y, @radius)
+  if @is_double { "{outer}\n{ring(@x, @y, @radius / 2)}" } else { outer }
 }
+
+// Just one ring, for a picture that's 24 by 8.
+fn Hoop.small_text(self) -> Text { ring(9 + @x % 15, @y % 8, 1 + @radius % 4) }
 
 test "each sealed area fades while sealed areas go, and after any that it lies behind" (
   material: grain.Material,
@@ -558,7 +562,8 @@ test "each sealed area fades while sealed areas go, and after any that it lies b
       }
     }
 
-    // Rushed areas are left out by the schedule, and these are the ticket's other exceptions.
+    // An area may go quickly if it lies behind another or waits for the front, or if it's rushed,
+    // which this schedule rules out. One of under 12 pixels is too small to judge by thirds.
     may_wait = room.rim.any(pixel => planned.zones[pixel] is :open and ranks[pixel] > first)
     if room.depth > 1 or may_wait or own.size < 12 { continue }
 
