@@ -3,19 +3,8 @@
 import filecmp
 import os
 import random
-import subprocess
 
-WIDTH, HEIGHT = 1920, 1080
-EXAMPLES = os.path.join(os.path.dirname(os.path.abspath(__file__)), "..", "examples")
-
-
-def run(scene, folder):
-    return subprocess.check_output([os.environ["PROGRAM"], scene, folder], text=True).splitlines()
-
-
-def left_in(frame):
-    with open(f"sample/frame_{frame:05}.ppm", "rb") as file:
-        return file.read().split(b"\n", 3)[3][0::3]
+from helpers import HEIGHT, WIDTH, example, frame, run, run_file
 
 
 def save_matte(name, rectangles):
@@ -28,15 +17,13 @@ def save_matte(name, rectangles):
 
 
 def run_with_leaves(shapes, folder):
-    with open("scene", "w") as file:
-        file.write(f"size {WIDTH} {HEIGHT}\nframes 6\nstart point 9 9\nat 4 37.5% of leaves\n")
-        file.writelines(f"protect leaves: {shape}\n" for shape in shapes)
-        file.write("protect circle 900 500 200\n")
-    return run("scene", folder)
+    opening = ["frames 6", "start point 9 9", "at 4 37.5% of leaves"]
+    leaves = [f"protect leaves: {shape}" for shape in shapes]
+    return run(opening + leaves + ["protect circle 900 500 200"], folder)
 
 
 # The sample holds just the two eyes, and then loses half of the pair.
-report = run(os.path.join(EXAMPLES, "eyes.scene"), "sample")
+report = run_file(example("eyes.scene"))
 assert report[-2:] == [
     "protected shape face on line 6: frames 27 to 36",
     "protected shape eyes on lines 7, 8: frames 41 to 48",
@@ -46,8 +33,9 @@ eyes = bytes(
     for y in range(540)
     for x in range(960)
 )
-assert left_in(36) == left_in(40) == eyes
-assert 2 * left_in(44).count(255) == eyes.count(255)
+left = {number: frame(number, (960, 540)) for number in [36, 40, 44]}
+assert left[36] == left[40] == eyes
+assert 2 * left[44].count(255) == eyes.count(255)
 
 # Thousands of parts that overlap, typed and painted, give the same files as one matte.
 rng = random.Random(1)
