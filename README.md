@@ -119,8 +119,8 @@ Lines without a name are never joined. examples/eyes.scene times two eyes as a p
 
 Its report ends:
 
-    protected shape face on line 6: frames 27 to 36
-    protected shape eyes on lines 7, 8: frames 41 to 48
+    protected shape face on line 8: frames 27 to 36
+    protected shape eyes on lines 9, 10: frames 41 to 48
 
 The parts go together, just as one matte of their pixels would. The front decides which pixels go
 first, whichever part they're in, so the eye that it reaches first may be well ahead of the other.

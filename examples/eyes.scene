@@ -1,6 +1,8 @@
 # The sleeper's face goes, and her two eyes are held and then go as a pair.
 size 960 540
 frames 48
+grain frost
+seed 4
 start point 60 500
 
 protect face: matte her face.pgm

@@ -22,11 +22,11 @@ def run_with_leaves(shapes, folder):
     return run(opening + leaves + ["protect circle 900 500 200"], folder)
 
 
-# The sample holds just the two eyes, and then loses half of the pair.
+# The sample holds just the two eyes, and then loses half of the pair, nearly evenly.
 report = run_file(example("eyes.scene"))
 assert report[-2:] == [
-    "protected shape face on line 6: frames 27 to 36",
-    "protected shape eyes on lines 7, 8: frames 41 to 48",
+    "protected shape face on line 8: frames 27 to 36",
+    "protected shape eyes on lines 9, 10: frames 41 to 48",
 ]
 eyes = bytes(
     255 * any(((x - middle) * 10) ** 2 + ((y - 280) * 22) ** 2 <= 220**2 for middle in (560, 640))
@@ -36,6 +36,8 @@ eyes = bytes(
 left = {number: frame(number, (960, 540)) for number in [36, 40, 44]}
 assert left[36] == left[40] == eyes
 assert 2 * left[44].count(255) == eyes.count(255)
+left_eye = sum(left[44][row : row + 600].count(255) for row in range(0, 960 * 540, 960))
+assert (left_eye, left[44].count(255) - left_eye) == (333, 352)
 
 # Thousands of parts that overlap, typed and painted, give the same files as one matte.
 rng = random.Random(1)
