@@ -1,28 +1,49 @@
 # Dissolves for Dream Scenes
 
-Makes transition masks that eat a picture away like frost, smoke or burning paper, on an exact
-schedule, and sparing the shapes that you choose until last.
+This program makes transition masks for a film editor. They eat a picture away like frost, smoke or
+burning paper, on an exact schedule, and spare the shapes that you choose until last. You describe
+the dissolve in a short text file, called a scene, and the program saves a mask for each frame.
+
+## A first dissolve
+
+This is the whole of examples/first.scene:
+
+    # The picture burns away from one corner, and her face lingers.
+    size 320 180
+    frames 6
+    grain paper
+    start point 0 179
+    protect face: ellipse 200 90 35 45
+    at 4 unprotected
+
+The picture is 320 by 180 pixels, and goes in six frames. A front spreads from the bottom left
+corner, and eats the picture as it goes. By frame 4, only the face is left.
+
+From the project's top folder, build the program, and give it the scene and a folder for the masks:
 
     stet build -o tmp/dissolve
-    tmp/dissolve examples/sleeper.scene tmp/masks
+    tmp/dissolve examples/first.scene tmp/masks
 
-That prints how many pixels go in each frame and when each spared area goes, and saves:
+It prints how many pixels each frame removes, how many are then gone in all, and when the face goes:
 
-- `frame_00001.ppm` onward. The picture stays where a frame is white, and is gone where it's black.
-- `master.ppm`, in 16-bit gray, for a gradient wipe. Darker pixels go sooner: frame F of N has lost
-  exactly the pixels whose gray is below 65536 × F / N.
+    frame    removed       gone
+        1      13165      13165
+        2      13166      26331
+        3      13166      39497
+        4      13166      52663
+        5       2468      55131
+        6       2469      57600
+    protected shape face on line 6: frames 5 to 6
 
-Earlier masks in the folder are removed, and other files are left alone. A file with a mask's name
-counts as one just if it has the form that this program saves under that name, at any size: the same
-form of header, exactly that many pixels, and every pixel pure black or white in a frame, or gray in
-the master. **Your own pictures in just that form can't be told from masks,** and are removed too.
-If anything else has a mask's name, the run names the first such file and changes nothing. It's also
-refused if one of the masks is a matte that the scene uses, by whatever path or link.
+It saves two kinds of picture in tmp/masks:
 
-The master is saved last, so a folder that has one is complete. The exit code is 1 for a mistake in
-the scene, which comes before any trouble with the folder. It's 2 for a mistake in the command line,
-or for a file that's in the way or can't be read or saved, which includes a matte that's missing or
-damaged. A badly worded scene comes before that too.
+- The frames are `frame_00001.ppm` onward. The picture stays where a frame is white, and is gone
+  where it's black.
+- The master is `master.ppm`, in 16-bit gray, for a gradient wipe. Darker pixels go sooner: frame F
+  of N has lost exactly the pixels whose gray is below 65536 × F / N.
+
+Each run replaces any earlier masks in its folder, so keep a frame that you've retouched elsewhere.
+For a fuller scene, with frost and barriers, try examples/sleeper.scene.
 
 ## Scenes
 
@@ -47,6 +68,11 @@ Shapes are in whole pixels, from 0 0 at the top left, and may reach past the pic
     ring X Y RADIUS WIDTH         line WIDTH X Y X Y ...
     polygon X Y X Y X Y ...       matte FILE
 
+### Sealed areas
+
+A sealed area is one that the front can't get to without crossing a barrier. The open picture is all
+that's neither sealed off nor protected.
+
 A sealed area is gone in the frame before the final one. If the schedule doesn't clear everything
 unprotected by then, the area is rushed: it goes early, and some of the open picture hangs until the
 final frame. The report says so, and suggests the cure, such as `at 23 unprotected` for 24 frames.
@@ -58,9 +84,6 @@ another.** It lies behind another if it's behind two separate barriers, and it t
 area between them. That one makes way: it leaves up to the last quarter of those frames, or more if
 what's behind it needs more. So a thin strip in front of a large area goes quickly too.
 
-Barriers that touch are one barrier. So a block on the back of a wall is eaten through the wall,
-ahead of the area around it. To prevent that, leave a gap between them. One pixel is enough.
-
 ### Mattes
 
 `matte FILE` is a shape that you've painted. FILE is the rest of the line, up to any comment, and a
@@ -69,12 +92,6 @@ P5 or P6), with a maximum from 1 to 65535. A frame from an earlier run will do.
 
 A pixel is painted if its gray, or the mean of its red, green and blue, is more than half the
 maximum. A matte with nothing painted is a mistake in the scene.
-
-A binary matte with Windows line ends would be read out of step. So one is refused as damaged if its
-header ends with a carriage return, the next byte is a line feed, and bytes are left after its last
-pixel when that line feed counts as a pixel's. That's all there is to go by. If no bytes are left,
-as when such a file has also lost its last byte, it's read out of step. An intact file that begins
-that way is refused if anything follows its pixels. Plain mattes may have any line ends.
 
 A matte of any size is stretched to fill the picture. It covers each pixel that your paint then
 overlaps, however little, but not one that it only touches. So one 4K matte serves your drafts too,
@@ -131,7 +148,45 @@ Keep a shape's lines together. Other instructions may come between them, but ano
 `protect` line may not, since no order could then be right. The first line that returns to an
 earlier shape is refused as a mistake in the wording.
 
-## Time and memory
+## The fine print
+
+### Barriers, lines and drafts
+
+Barriers that touch are one barrier. So a block on the back of a wall is eaten through the wall,
+ahead of the area around it. To prevent that, leave a gap between them. One pixel is enough.
+
+A level line of even width covers one row more than its width, which can close such a gap.
+
+A sharp bend in a barrier can seal off a few stray pixels, which count as a sealed area.
+
+A frost draft doesn't show the pattern at the final size, though paper and smoke nearly do.
+
+### The folder
+
+Earlier masks in the folder are removed, and other files are left alone. A file with a mask's name
+counts as one just if it has the form that this program saves under that name, at any size: the same
+form of header, exactly that many pixels, and every pixel pure black or white in a frame, or gray in
+the master. **Your own pictures in just that form can't be told from masks,** and are removed too.
+If anything else has a mask's name, the run names the first such file and changes nothing. It's also
+refused if one of the masks is a matte that the scene uses, by whatever path or link.
+
+The master is saved last, so a folder that has one is complete.
+
+### Exit codes
+
+The exit code is 1 for a mistake in the scene, which comes before any trouble with the folder. It's
+2 for a mistake in the command line, or for a file that's in the way or can't be read or saved,
+which includes a matte that's missing or damaged. A badly worded scene comes before that too.
+
+### Mattes with Windows line ends
+
+A binary matte with Windows line ends would be read out of step. So one is refused as damaged if its
+header ends with a carriage return, the next byte is a line feed, and bytes are left after its last
+pixel when that line feed counts as a pixel's. That's all there is to go by. If no bytes are left,
+as when such a file has also lost its last byte, it's read out of step. An intact file that begins
+that way is refused if anything follows its pixels. Plain mattes may have any line ends.
+
+### Time and memory
 
 On four cores, 96 frames of 1920 by 1080 take about 3 seconds, and 48 of 3840 by 2160 about 13.
 Replacing as many earlier masks adds about a second, since each is read first. A run needs some 20
@@ -144,81 +199,136 @@ picture adds about 3 seconds, and one that covers it all, or is speckled all ove
 
 ## What's proved, and what's tested
 
-The proofs of the masks cover every run that finishes, from the scene and mattes as they were read
-to the masks in memory. Reading your files, and that the saved pictures show those masks, are only
-tested. The main proofs are in src/rules.stet, src/masks.stet and `Plan.new`, and src/meaning.stet
-defines their terms. Those about your files are in src/main.stet and on `save` in src/output.stet.
+A rule that's proved holds for every input, and one that's only tested has been tried on some. To
+check both, run `stet prove --thorough`, and then `stet test --thorough --scripts`.
 
-Below, the open picture is all that's neither sealed off nor protected.
+The proofs of the masks cover every run that finishes and whose scene is accepted, from the scene
+and mattes as they were read to the masks in memory. Reading your files, and that the saved pictures
+show those masks, are only tested.
 
-Proved, for any scene that's accepted:
+The main proofs are in src/rules.stet, src/masks.stet and `Plan.new`, and src/meaning.stet defines
+their terms. Those about your files are in src/main.stet and on `save` in src/output.stet. Each
+module's tests are beside it, those of whole plans and commands are in src/tests/, and the scripts
+in test/ run the built program.
+
+### The schedule and the masks
+
+These are proved:
 
 - Each frame's mask has lost exactly the schedule's number of pixels, and the final one has lost
   them all. The schedule meets every `at`, with a percentage rounded to the nearest pixel.
 - A pixel that's gone never returns.
+- The master, cut at a frame's gray, is that frame's mask.
+- Making the plan uses no clock, system randomness or other outside input.
+
+These are only tested:
+
+- The pace is even between amounts.
+- The same scene gives the same files, on one core or several.
+- The saved files have the right counts, match the master, and keep the order of the protected
+  shapes and a sealed area. A script checks them at 1920 by 1080.
+
+### Protected shapes
+
+These are proved:
+
 - Once a protected shape has lost a pixel, all that's left is in that shape or on a later line. A
   frame that's `at` the amount `unprotected` shows the protected shapes whole, and nothing else.
 - A frame that's timed by a shape has lost all that goes before that shape, exactly that share of
   its own pixels, and nothing of any later shape.
 - A protected shape is every pixel that any of its parts covers, each counted once. Splitting the
   same pixels into other parts doesn't change the masks, if the scene still uses the same mattes.
-  That a newly painted matte gives the same masks as the parts that it replaces is only tested.
-- A pixel counts as sealed off just if it's unprotected, and the front can't get to it without
-  crossing a barrier. Every such pixel is gone in the frame before the final one.
+
+These are only tested:
+
+- A name stands for the right shape, the right lines are joined into one shape, and the right line
+  is named if another shape comes between them.
+- A newly painted matte gives the same masks as the parts that it replaces. A script checks that
+  where each scene reads its own files, with 9,001 parts at 1920 by 1080.
+
+### The front
+
+These are proved:
+
 - The open picture goes outward from the starts, a neighbor at a time, and never by crossing a
   barrier. A hole may also open beside a protected shape, since the front passes under one unseen.
+- Within the open picture, and within each protected shape, pixels go in the order that the front
+  reached them.
+
+These are only tested:
+
+- The front gets to each pixel when a slow model says that it should. It's round, slows with the
+  resistance, doesn't hurry along the far side of a wall, and breaks barriers in turn.
+- The grain, its size and the seed shape the masks. The ground is quicker near a start, and barriers
+  and protected shapes slow the front.
+- A large start goes all over from the first, and frost does so in strokes.
+- The front only comes out from under a protected shape once it has got there.
+
+That the front reaches every pixel, in a finite time, is checked on every run. How the grains look
+was judged by eye.
+
+### Sealed areas
+
+These are proved:
+
+- A pixel counts as sealed off just if it's unprotected, and the front can't get to it without
+  crossing a barrier. Every such pixel is gone in the frame before the final one.
 - A sealed area only opens beside a pixel that's gone or protected, so long as some of the open
   picture is still to go before the final frame. After that, a rushed area may open behind a barrier
   that's still whole.
-- The master, cut at a frame's gray, is that frame's mask.
+- Within each sealed area, pixels go in the order that the front reached them. An area doesn't begin
+  until any that it lies behind is gone.
 
-Also proved:
+These are only tested:
+
+- The areas are rightly told apart, and so is which lies behind which.
+- Each area goes at its own pace, among the others and the open picture. Small ones overlap the end
+  of the open picture, from whichever side they're entered. A script also checks over a thousand
+  areas at 1920 by 1080.
+
+That the sealed areas aren't all left waiting for each other is checked on every run.
+
+### Shapes and mattes
+
+These are proved:
 
 - A typed shape takes just the pixels of the picture that its formula covers.
 - A matte takes just the pixels that its paint overlaps, at any size, and the rules above hold for
   it as for any shape.
-- Within the open picture, within each sealed area, and within each protected shape, pixels go in
-  the order that the front reached them. A sealed area doesn't begin until any that it lies behind
-  is gone. Telling the areas apart, and which lies behind which, is only tested.
-- A scene that has been read is only refused for a shape or a part that covers none of the picture,
-  a start that's under a barrier, amounts that can't be met, timing a shape with no pixels of its
-  own, or more sealed pixels than go before the final frame.
+
+These are only tested:
+
+- The shapes' formulas agree with plain geometry, and a thin line or ring has no gaps.
+- A matte's file is found, its painted pixels are rightly read, and Windows line ends are refused. A
+  script also checks a 4K matte at four sizes.
+
+### Refusals and the report
+
+It's proved that a scene that has been read is only refused for a shape or a part that covers none
+of the picture, a start that's under a barrier, amounts that can't be met, timing a shape with no
+pixels of its own, or more sealed pixels than go before the final frame.
+
+These are only tested:
+
+- The scene is read as it's written, and each mistake is refused with the right message.
+- The printed report is right. It warns of a rushed sealed area, and its suggestion cures that.
+
+### Your files
+
+These are proved:
+
 - Saving doesn't begin until the scene is accepted, and nothing else changes a file.
 - A file is only removed if it had a mask's name and form when it was checked, or is one of this
   program's hidden, unfinished files. No file is overwritten.
 - A mask is only removed once the system has said that it isn't any of the mattes that were read.
 - If the check of the folder finds such a matte, or a file in the way, nothing is removed or saved.
   A run that fails after that check, as on a full disk, may have removed the earlier masks.
-- Making the plan uses no clock, system randomness or other outside input.
 
-Only tested:
+These are only tested:
 
-- That the shapes' formulas are right (against plain geometry), and that a thin line or ring has no
-  gaps.
-- When the front gets to each pixel (against a slow model): that it's round, slows with the
-  resistance, doesn't hurry along the far side of a wall, and breaks barriers in turn.
-- That the grain, its size and the seed shape the masks, that the ground is quicker near a start,
-  and that barriers and protected shapes slow the front.
-- That a large start goes all over from the first, and that frost does so in strokes.
-- How fast each sealed area goes, among the others and the open picture, including that small ones
-  overlap the end of the open picture, from whichever side they're entered. A script also checks
-  over a thousand areas at 1920 by 1080.
-- That the front only comes out from under a protected shape once it has got there.
-- Reading the scene, the even pace between amounts, that mistakes are refused and with what message,
-  and the printed report, including its warning of a rushed sealed area and that the suggestion
-  cures it.
-- Which shape a name stands for, finding a matte's file, reading which of its pixels are painted,
-  and refusing Windows line ends. A script also checks a 4K matte at four sizes, and that a mask
-  that's used as a matte is recognized through symbolic and hard links.
-- Which lines are joined into one shape, and which line is named if another shape comes between
-  them. That parts give the same masks as a matte is also tested where each scene reads its own
-  files, up to 9,001 parts at 1920 by 1080.
-- Which names are masks' names, how a header is spelled, that earlier masks are always recognized,
-  and that anything else with such a name is refused, the first in alphabetical order.
-- That a folder is treated the same with any number of `/` and `/.` after its names.
-- That the same scene gives the same files, on one core or several.
-- The saved files, which a script checks against the rules above at 1920 by 1080, and saving through
-  crashes, disk failures and two runs at once.
-
-That the front reaches every pixel, in a finite time, and that the sealed areas aren't all left
-waiting for each other, is checked on every run. How the grains look was judged by eye.
+- The masks' names and headers are spelled right, and earlier masks are always recognized. Anything
+  else with such a name is refused, the first in alphabetical order.
+- A mask that's used as a matte is recognized through symbolic and hard links.
+- A folder is treated the same with any number of `/` and `/.` after its names.
+- A folder that has a master has just that dissolve's frames, after crashes, disk failures and two
+  runs at once.
