@@ -33,13 +33,13 @@ test "a sealed area is eaten from its barrier inward" {
 }
 
 test "a small sealed area stays whole until the front gets to it" {
-  far_pocket = "size 40 1\nframes 3\nstart point 0 0\nbarrier point 37 0\nat 1 36px\nat 2 100%"
-  expect shown(Plan(scene.parse(far_pocket)), 1) == ".".repeat(36) + "####"
+  far_area = "size 40 1\nframes 3\nstart point 0 0\nbarrier point 37 0\nat 1 36px\nat 2 100%"
+  expect shown(Plan(scene.parse(far_area)), 1) == ".".repeat(36) + "####"
 }
 
 test "one that the front has got to overlaps the end of the open picture" {
-  near_pocket = "size 40 1\nframes 3\nstart point 3 0\nbarrier point 2 0\nat 1 33px\nat 2 100%"
-  expect shown(Plan(scene.parse(near_pocket)), 1) == "#" + ".".repeat(33) + "######"
+  near_area = "size 40 1\nframes 3\nstart point 3 0\nbarrier point 2 0\nat 1 33px\nat 2 100%"
+  expect shown(Plan(scene.parse(near_area)), 1) == "#" + ".".repeat(33) + "######"
 }
 
 test "it does so from whichever side it's entered" {
