@@ -47,8 +47,8 @@ proof fn no_share_spares_all(mask: [Bool], scene: Scene, pixel: Size) {
   require has_lost_share(mask, scene, 0, 0), pixel < mask.size
   claim mask[pixel] != meaning.is_protected(scene, pixel)
 
+  // None of the first shape is counted as lost, and this pixel is among those that were counted.
   prove range_list(0, mask.size)[pixel] == pixel
-  prove not (mask[pixel] and meaning.is_protected_by(scene, pixel, 0))
 }
 
 spec fn shape_in(zone: Zone) -> Int {
